@@ -1,0 +1,76 @@
+// The houses on top of the island. They're light, so their families carry them inward when the
+// ground goes from under them, and only leave when there isn't room for everyone.
+import ./mat { Span }
+
+pub const house_width = 3
+
+// `family` tells the houses apart, and `left` is the first column that this one stands on.
+pub data House { family: Int, left: Int }
+
+pub fn room_on(ground: Span) -> Int { ground.width() / house_width }
+
+// The houses are listed from left to right, and no two share a column.
+pub spec fn are_apart(houses: [House]) -> Bool {
+  every i in 1..houses.size { houses[i - 1].left + house_width <= houses[i].left }
+}
+
+pub spec fn stand_on(houses: [House], ground: Span) -> Bool {
+  every house in houses {
+    ground.left <= house.left and house.left + house_width <= ground.right
+  }
+}
+
+// Fits the houses onto new ground, and returns those that there's no room for.
+pub fn resettle(edit houses: List<House>, ground: Span) -> List<House> {
+  proved require are_apart(houses)
+  claim are_apart(houses) and stand_on(houses, ground)
+  claim houses.size == min(old houses.size, room_on(ground))
+  claim houses.size + result.size == old houses.size
+
+  var leaving = List<House>()
+  while houses.size > room_on(ground) {
+    invariant are_apart(houses) and houses.size + leaving.size == old houses.size
+    invariant houses.size >= min(old houses.size, room_on(ground))
+
+    last = houses.size - 1
+    is_left_farther = ground.left - houses[0].left >= houses[last].left + house_width - ground.right
+    leaving.push(houses.remove(if is_left_farther { 0 } else { last }))
+  }
+
+  houses = carried_onto(houses, ground)
+  leaving
+}
+
+// Builds a house at whichever end has more free ground. Returns false if there's no room for it.
+pub fn welcome(edit houses: List<House>, family: Int, ground: Span) -> Bool {
+  proved require are_apart(houses) and stand_on(houses, ground)
+  claim are_apart(houses) and stand_on(houses, ground)
+  claim result == (old houses.size < room_on(ground))
+  claim if result { houses.size == old houses.size + 1 } else { houses == old houses }
+
+  if houses.size >= room_on(ground) { return false }
+  first = houses.first()?.left else ground.right
+  end = houses.last().map(house => house.left + house_width) else ground.left
+  if first - ground.left > ground.right - end {
+    houses.insert(0, House { family, left: min(ground.left, first - house_width) })
+  } else {
+    houses.push(House { family, left: max(ground.right - house_width, end) })
+  }
+
+  houses = carried_onto(houses, ground)
+  true
+}
+
+// Each house moves only as far as it must, to leave room for those on either side of it.
+fn carried_onto(houses: [House], ground: Span) -> List<House> {
+  proved require are_apart(houses) and houses.size <= room_on(ground)
+  claim are_apart(result) and stand_on(result, ground) and result.size == houses.size
+
+  List.filled_by(houses.size, i => House {
+    family: houses[i].family,
+    left: houses[i].left.clamp(
+      ground.left + i * house_width,
+      ground.right - (houses.size - i) * house_width,
+    ),
+  })
+}
