@@ -29,10 +29,12 @@ pub fn Island.age(self, mat: Mat) -> Int { @clock - mat.laid_at }
 
 pub fn Island.is_marked(self, mat: Mat) -> Bool { @age(mat) >= lifespan }
 
+pub fn Island.unmarked(self) -> List<Mat> { @mats.filter(mat => not @is_marked(mat)) }
+
 pub fn Island.lay(edit self, span: Span, wear: Wear) -> Change {
   require span.width() > 0
   spec before = old self
-  spec surviving = before.mats.filter(mat => not before.is_marked(mat)) + [result.laid]
+  spec surviving = before.unmarked() + [result.laid]
   claim result.laid == Mat { span, laid_at: before.clock }
   claim @clock == before.clock + wear
 
@@ -45,6 +47,7 @@ pub fn Island.lay(edit self, span: Span, wear: Wear) -> Change {
   // The rest stay, in the same order and columns, unless no chain of overlaps holds them.
   claim @mats == surviving.filter(mat => is_anchored(surviving, mat))
   claim result.drifted == surviving.filter(mat => not is_anchored(surviving, mat))
+  claim is_anchored_span(surviving, @ground)
 
   // Nothing is torn from a mat that stays, and no mat vanishes without being accounted for.
   claim every gone in result.drifted {
@@ -55,8 +58,10 @@ pub fn Island.lay(edit self, span: Span, wear: Wear) -> Change {
 
   laid = Mat { span, laid_at: @clock }
   rotted = @mats.filter(mat => @is_marked(mat))
-  sound = @mats.filter(mat => not @is_marked(mat)) + [laid]
+  sound = @unmarked() + [laid]
   ground = anchored_span(sound)
+  proof filter_splits(@mats, mat => @is_marked(mat))
+  proof filter_splits(sound, mat => ground.overlaps(mat.span))
   proof filter_keeps_order(@mats, mat => not @is_marked(mat))
   proof filter_keeps_order(sound, mat => ground.overlaps(mat.span))
   prove every mat in sound { ground.overlaps(mat.span) == is_anchored(sound, mat) } by {
@@ -83,4 +88,8 @@ proof fn filter_keeps_order(mats: [Mat], keeps: fn(Mat) -> Bool) {
   claim is_in_order(mats.filter(keeps))
 
   if mats.size > 0 { filter_keeps_order(mats[..mats.size - 1], keeps) }
+}
+
+proof fn filter_splits(mats: [Mat], keeps: fn(Mat) -> Bool) {
+  claim mats.filter(keeps).size + mats.filter(mat => not keeps(mat)).size == mats.size
 }

@@ -18,6 +18,8 @@ pub fn Span.covers(self, column: Int) -> Bool { @left <= column < @right }
 // A span that only ends at a seam doesn't cross it.
 pub fn Span.crosses(self, seam: Int) -> Bool { @left < seam < @right }
 
+pub fn Span.contains(self, other: Span) -> Bool { @left <= other.left and other.right <= @right }
+
 pub fn Span.overlaps(self, other: Span) -> Bool {
   claim result == any column in 0..columns { @covers(column) and other.covers(column) }
 
