@@ -1,0 +1,128 @@
+// A whole game: the island, its village and the calendar, one turn at a time.
+import random
+import ./island { Change, Island, Wear }
+import ./mat { Span, columns }
+import ./seasons { Season }
+import ./village { House, are_apart, house_width, stand_on }
+import ./warnings
+
+// The game ends when this many families have had to leave.
+pub const losses_allowed = 3
+
+// So many mends with nothing adrift earn a mat that's wider by `long_mat_bonus` columns.
+pub const mends_for_long_mat = 3
+pub const long_mat_bonus = 3
+
+pub const most_houses = columns / house_width
+
+// The island that every game starts with, from the lowest mat up. Its first two turns each open
+// one seam, to teach the game.
+const opening = [
+  (12, 18), (7, 13), (15, 20), (10, 15), (5, 10), (15, 19), (6, 10), (11, 15), (15, 20), (10, 14),
+]
+
+// Each lake has its own run of mats, which is the same for everyone who plays on it.
+pub type Lake = Int where 1 <= it <= 9999
+
+pub type Game {
+  pub readonly lake: Lake,
+  pub readonly island: Island,
+  pub readonly houses: List<House>,
+  pub readonly turn: Size = 0,
+  pub readonly mends: Int = 0,
+  pub readonly families_seen: Int,
+  pub readonly families_lost: Int = 0,
+}
+  // Every house has ground of its own, and every family that ever came is housed or counted lost.
+  claim are_apart(@houses) and stand_on(@houses, @island.ground)
+  claim @houses.size + @families_lost == @families_seen
+  claim @families_seen >= losses_allowed
+  claim 0 <= @mends <= mends_for_long_mat
+
+pub type Arrival = nobody | settled(family: Int) | turned_away(family: Int)
+
+// What happened in one turn. It's a mend if seams were parting, and no ground was lost.
+pub data Outcome { change: Change, is_mend: Bool, departed: List<House>, arrival: Arrival }
+
+pub fn Game.new(lake: Lake) -> Game {
+  var island = Island()
+  for (left, right) in opening { _ = island.lay(Span { left, right }, Season.harvest.wear) }
+
+  var houses: List<House> = [
+    House { family: 0, left: 6 },
+    House { family: 1, left: 11 },
+    House { family: 2, left: 16 },
+  ]
+  homeless = village.resettle(edit houses, island.ground)
+  Game { lake, island, houses, families_seen: 3, families_lost: homeless.size }
+}
+
+pub fn Game.is_over(self) -> Bool {
+  claim if @houses.is_empty() { result }
+
+  @families_lost >= losses_allowed
+}
+
+pub fn Game.season(self) -> Season { seasons.season_of(@turn) }
+
+// The season in which the game was lost doesn't count, even if that was on its last turn.
+pub fn Game.seasons_kept(self) -> Int {
+  seasons.seasons_passed(if @is_over() { max(@turn - 1, 0) } else { @turn })
+}
+
+// How much older the mats will get at the end of this turn.
+pub fn Game.wear(self) -> Wear { seasons.wear_before(@turn + 1) }
+
+pub fn Game.has_long_mat(self) -> Bool { @mends == mends_for_long_mat }
+
+pub fn Game.mat_width(self) -> Int {
+  claim 0 < result < columns
+
+  var reeds = random.stream(@lake, @turn)
+  @season().narrowest + reeds.below(3) + (if @has_long_mat() { long_mat_bonus } else { 0 })
+}
+
+// Whether a family will ask for room when this season ends.
+pub fn Game.expects_family(self) -> Bool { @season().brings_family and @houses.size < most_houses }
+
+// The columns that the village needs by the end of this season.
+pub fn Game.columns_needed(self) -> Int {
+  (@houses.size + (if @expects_family() { 1 } else { 0 })) * house_width
+}
+
+// Lays this turn's mat, with its left end at `left`.
+pub fn Game.play(edit self, left: Int) -> Outcome {
+  require not @is_over() and 0 <= left <= columns - @mat_width()
+  claim @turn == old @turn + 1
+  claim result.change.laid.span.left == left
+  claim result.change.laid.span.width() == old @mat_width()
+  claim result.change.rotted == (old @island).mats.filter(mat => (old @island).is_marked(mat))
+
+  // No family is lost while there's room for one more house.
+  claim if @families_lost > old @families_lost { @houses.size == village.room_on(@island.ground) }
+
+  is_arrival_due = @expects_family() and seasons.turns_left(@turn) == 1
+  was_parting = not warnings.parting_seams(@island).is_empty()
+  ground_before = @island.ground
+  span = Span { left, right: left + @mat_width() }
+  mends = if @has_long_mat() { 0 } else { @mends }
+
+  change = @island.lay(span, @wear())
+  is_mend = was_parting and @island.ground.contains(ground_before)
+  @mends = if not change.drifted.is_empty() { 0 } else if is_mend { mends + 1 } else { mends }
+  @turn += 1
+
+  departed = village.resettle(edit @houses, @island.ground)
+  @families_lost += departed.size
+  arrival = if is_arrival_due and not @is_over() { @receive_family() } else { Arrival.nobody }
+  Outcome { change, is_mend, departed, arrival }
+}
+
+fn Game.receive_family(edit self) -> Arrival {
+  family = @families_seen
+  @families_seen += 1
+  if village.welcome(edit @houses, family, @island.ground) { return :settled(family) }
+
+  @families_lost += 1
+  :turned_away(family)
+}

@@ -1,0 +1,88 @@
+import ./players
+
+fn played(lefts: [Int]) -> Game {
+  var game = Game(1)
+  for left in lefts { _ = game.play(left) }
+
+  game
+}
+
+test "a game opens with three houses, one marked mat and one seam to cover" {
+  game = Game(1)
+  expect game.houses.size == 3 and game.families_lost == 0
+  expect game.island.ground == Span { left: 5, right: 20 }
+  expect game.island.mats.count(mat => game.island.is_marked(mat)) == 1
+  expect warnings.parting_seams(game.island) == [15]
+}
+
+test "covering the seam is a mend, and stopping just short of it loses the far side" {
+  var game = Game(1)
+  expect game.play(14).is_mend and game.mends == 1
+
+  game = Game(1)
+  outcome = game.play(15)
+  expect not outcome.is_mend and game.island.ground == Span { left: 5, right: 15 }
+  expect outcome.departed.is_empty() and game.houses.map(house => house.left) == [6, 9, 12]
+}
+
+test "a fourth family settles when the first season ends" {
+  var game = played([14, 6, 10, 10])
+  expect game.houses.size == 3 and game.columns_needed() == 12
+  expect game.play(6).arrival == :settled(3)
+  expect game.houses.size == 4 and game.seasons_kept() == 1
+}
+
+test "a family that finds no room is turned away, and counts as lost" {
+  var game = played([15, 6, 6, 6])
+  expect game.play(6).arrival == :turned_away(3)
+  expect game.houses.size == 3 and game.families_lost == 1
+}
+
+test "three mends earn one long mat" {
+  var game = Game(1)
+  while not game.has_long_mat() { _ = game.play(players.best_place(game)) }
+
+  expect game.mat_width() == Game { ..game, mends: 0 }.mat_width() + 3
+  _ = game.play(players.best_place(game))
+  expect not game.has_long_mat()
+}
+
+test "anything adrift ends a run of mends" {
+  expect played([14, 6]).mends == 2
+  expect played([14, 0]).mends == 0
+}
+
+test "the season that ends the game doesn't count" {
+  game = Game(1)
+  expect Game { ..game, turn: 10 }.seasons_kept() == 2
+  expect Game { ..game, turn: 10, families_lost: 3, families_seen: 6 }.seasons_kept() == 1
+}
+
+test "any game keeps its word about what will rot, and what will be saved" (
+  lake: Lake,
+  places: List<u8>,
+) {
+  var game = Game(lake)
+  for place in places {
+    if game.is_over() { return }
+    before = copy game
+    outcome = game.play(Int(place) % (columns - game.mat_width() + 1))
+    span = outcome.change.laid.span
+    parting = warnings.parting_seams(before.island)
+    is_heeded = parting.all(seam => span.crosses(seam))
+
+    expect game.island.ground.contains(before.island.ground) == is_heeded
+    expect outcome.is_mend == (is_heeded and not parting.is_empty())
+    expect outcome.change.rotted.size <= 2
+  }
+}
+
+fn total_seasons(shake: F64) -> Int {
+  [1, 2, 3, 4].sum(lake => players.play_out(lake, shake).seasons_kept())
+}
+
+test "a steadier hand lasts longer, and even a perfect one loses in the end" {
+  set_time_limit(120s)
+  expect total_seasons(0.0) > 2 * total_seasons(1.5)
+  expect total_seasons(1.5) > total_seasons(8.0)
+}

@@ -1,0 +1,43 @@
+// Players for tests to watch.
+import random
+import ./game { Game, Lake }
+import ./mat { columns }
+import ./warnings
+
+// Tries each place for the mat, and likes wide ground first, and then seams that will last.
+pub fn best_place(game: Game) -> Int {
+  var best = 0, best_score = -1
+  for left in 0..=columns - game.mat_width() {
+    var trial = copy game
+    _ = trial.play(left)
+    score = worth(trial)
+    if score > best_score { (best, best_score) = (left, score) }
+  }
+
+  best
+}
+
+fn worth(game: Game) -> Int {
+  ground = game.island.ground
+  var score = 1000 + 40 * min(ground.width(), game.columns_needed() + 2)
+  for seam in ground.left + 1..ground.right {
+    score -= match warnings.hold_of(game.island, seam, game.wear()) {
+      :parting => 6
+      :fraying => 3
+      :sound => 0
+    }
+  }
+
+  max(score, 0)
+}
+
+// Plays a whole game, missing the best place by about `shake` columns.
+pub fn play_out(lake: Lake, shake: F64) -> Game {
+  var game = Game(lake), hand = random.new(lake)
+  while not game.is_over() {
+    miss = (hand.normal() * shake).round().to_int_clamped(-columns, columns)
+    _ = game.play((best_place(game) + miss).clamp(0, columns - game.mat_width()))
+  }
+
+  game
+}
