@@ -92,7 +92,7 @@ pub fn Game.columns_needed(self) -> Int {
 
 // Lays this turn's mat, with its left end at `left`.
 pub fn Game.play(edit self, left: Int) -> Outcome {
-  require not @is_over() and 0 <= left <= columns - @mat_width()
+  proved require not @is_over() and 0 <= left <= columns - @mat_width()
   claim @turn == old @turn + 1
   claim result.change.laid.span.left == left
   claim result.change.laid.span.width() == old @mat_width()

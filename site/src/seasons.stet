@@ -7,7 +7,7 @@ pub const turns_per_season = 5
 pub table Season | title: Str   | wear: Int | narrowest: Int | speed: F64 | brings_family: Bool {
   harvest        | "Harvest"    | 10        | 6              | 7.0        | true
   dry            | "Dry season" | 8         | 4              | 7.0        | false
-  winds          | "Winds"      | 10        | 5              | 10.0       | true
+  winds          | "Winds"      | 10        | 5              | 8.5        | true
   rains          | "Rains"      | 13        | 5              | 7.0        | false
 }
 

@@ -1,0 +1,63 @@
+// A game as it runs in time: a mat slides, a press lays it, and the island settles before the next.
+import ./game { Game, Lake, Outcome }
+import ./mat { Span }
+import ./slide { Pace }
+
+// A turn that's been played, with the game as it stood before, so that it can be shown happening.
+pub data Played { before: Game, outcome: Outcome, released_at: F64 }
+
+pub type Round {
+  pub readonly game: Game,
+  pub readonly pace: Pace,
+  pub readonly last: Played? = none,
+  pub readonly since_press: F64 = 0.0,
+}
+
+pub fn Round.new(lake: Lake, pace: Pace) -> Round { Round { game: Game(lake), pace } }
+
+// Only the mat moves with time. Nothing rots while the player waits.
+pub fn Round.advance(edit self, seconds: F64) {
+  claim identical(@game, old @game)
+
+  @since_press += seconds
+}
+
+// How long the last turn takes to watch. It's longer when something or someone comes or goes.
+fn Round.settling_time(self) -> F64 {
+  outcome = @last?.outcome else return 0.0
+  is_loss = not outcome.change.drifted.is_empty() or not outcome.departed.is_empty()
+  if is_loss or outcome.arrival != :nobody { 1.7 } else { 0.65 }
+}
+
+pub fn Round.is_settled(self) -> Bool { @since_press >= @settling_time() }
+
+pub fn Round.is_sliding(self) -> Bool { @is_settled() and not @game.is_over() }
+
+pub fn Round.is_finished(self) -> Bool { @is_settled() and @game.is_over() }
+
+pub fn Round.seconds_sliding(self) -> F64 { max(@since_press - @settling_time(), 0.0) }
+
+pub fn Round.position(self) -> F64 { slide.position(@game, @pace, @seconds_sliding()) }
+
+// The columns that the mat would land on if it were laid now.
+pub fn Round.aim(self) -> Span {
+  width = @game.mat_width()
+  left = slide.landing(@position(), width)
+  Span { left, right: left + width }
+}
+
+// Returns none, and does nothing, unless a mat is sliding.
+pub fn Round.press(edit self) -> Outcome? {
+  claim (result is none) == not old @is_sliding()
+  claim if result is none { identical(self, old self) }
+  claim if result is some(outcome) { outcome.change.laid.span == old @aim() }
+  claim if result is not none { @game.turn == old @game.turn + 1 }
+
+  if not @is_sliding() { return none }
+  before = copy @game
+  released_at = @position()
+  outcome = @game.play(@aim().left)
+  @last = Played { before, outcome, released_at }
+  @since_press = 0.0
+  outcome
+}

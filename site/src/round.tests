@@ -1,0 +1,53 @@
+// On lake 1 the first mat is 8 columns wide, and the second is 6.
+fn after(seconds: F64, pace: Pace = :lively) -> Round {
+  var round = Round(1, pace)
+  round.advance(seconds)
+  round
+}
+
+test "the mat slides at 7 columns a second, and turns back at the lake's edge" {
+  expect after(0.0).aim() == Span { left: 0, right: 8 }
+  expect after(1.0).aim() == Span { left: 7, right: 15 }
+  expect after(2.43).aim() == Span { left: 17, right: 25 }
+  expect after(3.0).aim() == Span { left: 13, right: 21 }
+  expect after(1.0, pace: :gentle).aim().left == 4
+}
+
+test "the mat lands on the nearest whole columns" {
+  expect after(0.07).aim().left == 0
+  expect after(0.08).aim().left == 1
+}
+
+test "a second press does nothing until the island has settled" {
+  var round = after(1.5)
+  expect round.press() is not none
+  round.advance(0.6)
+  expect round.press() is none and round.game.turn == 1
+  round.advance(0.06)
+  expect round.is_sliding() and round.aim() == Span { left: 19, right: 25 }
+}
+
+test "a section is given time to drift off" {
+  var round = after(0.0)
+  _ = round.press()
+  round.advance(1.6)
+  expect not round.is_sliding()
+  round.advance(0.11)
+  expect round.is_sliding()
+}
+
+test "in any season the mat stays on the lake, and can be laid anywhere on it" (lake: Lake) {
+  var round = Round(lake, :lively)
+  while not round.game.is_over() {
+    var places = Set<Int>()
+    round.advance(2.0)
+    for _ in 0..400 {
+      round.advance(1.0 / 60.0)
+      expect 0.0 <= round.position() <= F64(25 - round.game.mat_width())
+      places.add(round.aim().left)
+    }
+
+    expect places.size == 26 - round.game.mat_width()
+    _ = round.press()
+  }
+}
