@@ -1,0 +1,45 @@
+// The shape of a floating stack. Each mat drapes over the older ones, and the stack sinks where
+// it's thick. Lengths are in columns across, and in layers down from the waterline.
+import ../island { Island, lifespan }
+import ../mat { Mat }
+import ./curves { ease }
+
+// This much of the stack's thickness is under water.
+const draft = 0.6
+
+// How far to each side of a mat's end the mats above it bend.
+const bend = 0.55
+
+// A mat as it's drawn. `decay` runs from 0 to 1, and `bulk` is how much of a layer it takes up.
+pub data Ribbon {
+  seed: Int,
+  left: F64,
+  right: F64,
+  decay: F64 = 0.0,
+  is_marked: Bool = false,
+  bulk: F64 = 1.0,
+  opacity: F64 = 1.0,
+}
+
+pub fn ribbon_of(mat: Mat, island: Island) -> Ribbon {
+  Ribbon {
+    seed: mat.laid_at,
+    left: F64(mat.span.left),
+    right: F64(mat.span.right),
+    decay: min(F64(island.age(mat)) / F64(lifespan), 1.0),
+    is_marked: island.is_marked(mat),
+  }
+}
+
+fn thickness(ribbons: [Ribbon], x: F64) -> F64 {
+  ribbons.sum(it => it.bulk * ease(x - it.left, -bend, bend) * ease(it.right - x, -bend, bend))
+}
+
+pub fn underside(stack: [Ribbon], x: F64) -> F64 { draft * thickness(stack, x) }
+
+pub fn surface(stack: [Ribbon], x: F64) -> F64 { underside(stack, x) - thickness(stack, x) }
+
+// The depth of the middle of one ribbon, where `stack` goes from the lowest up.
+pub fn depth_of(stack: [Ribbon], index: Int, x: F64) -> F64 {
+  underside(stack, x) - thickness(stack[..index], x) - stack[index].bulk / 2.0
+}
