@@ -1,15 +1,15 @@
-import test_tabs { css, open_tab, wait }
+import test_tabs { TestColor, css, open_tab, wait }
 
 with test_tabs
+
+fn is_fresh_reed(color: TestColor) -> Bool { color.g > color.r + 30 and color.g > color.b + 50 }
 
 test "a press lays a green mat on the island" {
   tab = open_tab("/")
   tab.resize(1040, 620)
   wait(1s)
-  sky = tab.color_at(css("canvas"), 520.0, 328.0)
-  expect sky.b > sky.g
+  expect not is_fresh_reed(tab.color_at(css("canvas"), 350.0, 347.0))
   tab.press("space")
   wait(700ms)
-  mat = tab.color_at(css("canvas"), 520.0, 338.0)
-  expect mat.g > mat.r and mat.g > mat.b
+  expect is_fresh_reed(tab.color_at(css("canvas"), 350.0, 347.0))
 }

@@ -2,15 +2,18 @@
 import browser
 import ../round { Round }
 import ./brush { Brush }
+import ./climate { climate_of }
 import ./reeds
+import ./sky
 import ./stack { Ribbon }
+import ./water
 
 pub fn paint(brush: Brush, round: Round) {
-  layout = brush.layout
   brush.pen.line_cap = :round
   brush.pen.line_join = :round
-  brush.band(0.0, layout.waterline, "#3d8fd6", "#d8ecf3")
-  brush.band(layout.waterline, layout.height, "#2a86a8", "#0a2c48")
+  climate = climate_of(round)
+  sky.paint(brush, climate)
+  water.paint_depths(brush, climate)
 
   island = round.game.island
   ribbons = island.mats.map(mat => stack.ribbon_of(mat, island))
@@ -18,6 +21,8 @@ pub fn paint(brush: Brush, round: Round) {
     reeds.paint(brush, ribbon, ribbon.bulk, x => stack.depth_of(ribbons, index, x))
   }
 
+  water.paint_surface(brush, climate)
+  sky.paint_weather(brush, climate)
   if round.is_sliding() { paint_next_mat(brush, round) }
 }
 
