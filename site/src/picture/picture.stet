@@ -3,6 +3,9 @@ import browser
 import ../round { Round }
 import ./brush { Brush }
 import ./climate { climate_of }
+import ./curves { ease, mix }
+import ./debris
+import ./motion
 import ./reeds
 import ./sky
 import ./stack { Ribbon }
@@ -12,22 +15,36 @@ pub fn paint(brush: Brush, round: Round) {
   brush.pen.line_cap = :round
   brush.pen.line_join = :round
   climate = climate_of(round)
+  ribbons = motion.ribbons(round)
+
   sky.paint(brush, climate)
   water.paint_depths(brush, climate)
-
-  island = round.game.island
-  ribbons = island.mats.map(mat => stack.ribbon_of(mat, island))
-  for index, ribbon in ribbons {
-    reeds.paint(brush, ribbon, ribbon.bulk, x => stack.depth_of(ribbons, index, x))
-  }
-
+  paint_stack(brush, round, ribbons)
+  if round.last is some(played) { debris.paint(brush, played, ribbons, round.since_press) }
   water.paint_surface(brush, climate)
   sky.paint_weather(brush, climate)
   if round.is_sliding() { paint_next_mat(brush, round) }
 }
 
+fn paint_stack(brush: Brush, round: Round, ribbons: [Ribbon]) {
+  for index, ribbon in ribbons {
+    // A mat thins as it rots, but is at its full thickness while it falls.
+    thickness = if ribbon.is_marked { ribbon.bulk } else { 1.0 }
+    reeds.paint(brush, ribbon, thickness, x => {
+      resting = stack.depth_of(ribbons, index, x) + motion.dip(round, x)
+      mix(resting, brush.layout.rail(), ribbon.lift)
+    })
+  }
+}
+
 fn paint_next_mat(brush: Brush, round: Round) {
   left = round.position()
-  ribbon = Ribbon { seed: round.game.island.clock, left, right: left + F64(round.game.mat_width()) }
+  ribbon = Ribbon {
+    seed: round.game.island.clock,
+    left,
+    right: left + F64(round.game.mat_width()),
+    opacity: ease(round.seconds_sliding(), 0.0, 0.12),
+  }
+
   reeds.paint(brush, ribbon, 1.0, _ => brush.layout.rail())
 }

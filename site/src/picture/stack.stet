@@ -11,6 +11,7 @@ const draft = 0.6
 const bend = 0.55
 
 // A mat as it's drawn. `decay` runs from 0 to 1, and `bulk` is how much of a layer it takes up.
+// `lift` is 1 for a mat that has just been let go, and 0 for one that has landed.
 pub data Ribbon {
   seed: Int,
   left: F64,
@@ -18,7 +19,13 @@ pub data Ribbon {
   decay: F64 = 0.0,
   is_marked: Bool = false,
   bulk: F64 = 1.0,
+  lift: F64 = 0.0,
   opacity: F64 = 1.0,
+}
+
+pub fn Ribbon.shift(edit self, distance: F64) {
+  @left += distance
+  @right += distance
 }
 
 pub fn ribbon_of(mat: Mat, island: Island) -> Ribbon {
