@@ -7,6 +7,7 @@ import ./curves { ease, mix }
 import ./debris
 import ./motion
 import ./reeds
+import ./settlement
 import ./sky
 import ./stack { Ribbon }
 import ./water
@@ -19,6 +20,9 @@ pub fn paint(brush: Brush, round: Round) {
 
   sky.paint(brush, climate)
   water.paint_depths(brush, climate)
+  settlement.paint_newcomers(brush, round)
+  settlement.paint_stake(brush)
+  settlement.paint_houses(brush, round, ribbons)
   paint_stack(brush, round, ribbons)
   if round.last is some(played) { debris.paint(brush, played, ribbons, round.since_press) }
   water.paint_surface(brush, climate)

@@ -1,0 +1,108 @@
+// Paints what people have put on the lake: the houses, the mooring stake and the boats.
+import browser
+import ../mat { anchor }
+import ../round { Round }
+import ../seasons { turns_left, turns_per_season }
+import ./brush { Brush }
+import ./curves { ease, mix }
+import ./figures
+import ./households { Pose }
+import ./motion
+import ./stack { Ribbon }
+import ./water
+
+const wiphala = ["#ffffff", "#ffd92e", "#ff8a1f", "#e23b32", "#8d4fe0", "#2f7df0", "#2fae4b"]
+
+pub fn paint_houses(brush: Brush, round: Round, ribbons: [Ribbon]) {
+  for pose in households.poses(round) {
+    brush.faded(pose.opacity, () => {
+      paint_house(brush, pose, x => stack.surface(ribbons, x) + motion.dip(round, x))
+    })
+  }
+}
+
+// The floor is level with the highest ground under it, and posts make up the difference.
+fn paint_house(brush: Brush, pose: Pose, ground: fn(F64) -> F64) {
+  layout = brush.layout
+  posts = [-1.15, -0.4, 0.4, 1.15].map(offset => pose.middle + offset)
+  floor = layout.y(posts.map(x => ground(x)).min() else 0.0)
+    - (pose.raised + 0.3 * pose.boat) * layout.column
+  brush.faded(if pose.raised > 0.05 { 0.0 } else { pose.size - pose.boat }, () => {
+    for x in posts {
+      foot = layout.y(ground(x) + 0.5)
+      brush.line([(layout.x(x), floor), (layout.x(x), foot)], "#5d3f24", layout.column * 0.08)
+    }
+  })
+
+  brush.at(layout.x(pose.middle), floor, layout.column * pose.size, () => {
+    figures.paint_house(brush, pose.family)
+    brush.faded(pose.boat, () => brush.at(0.0, 0.15, 1.0, () => figures.paint_boat(brush)))
+  })
+}
+
+pub fn paint_stake(brush: Brush) {
+  layout = brush.layout
+  x = layout.x(F64(anchor) + 0.5)
+  top = layout.y(layout.rail() + 1.0)
+  foot = water.bed_at(brush, x)
+  brush.line([(x, top), (x, layout.y(-2.0))], "#5d3f24", layout.column * 0.08)
+  brush.line([(x, layout.y(-2.0)), (x, foot)], "#4a3320", max(layout.column * 0.22, 5.0))
+  brush.line(
+    [(x - 1.0, layout.y(-2.0)), (x - 1.0, foot)],
+    "#8a6a45",
+    max(layout.column * 0.06, 1.0),
+  )
+  brush.at(x, foot, layout.unit(), () => {
+    brush.oval(-0.35, 0.0, 0.42, 0.24, "#1f3a4c")
+    brush.oval(0.3, 0.03, 0.5, 0.3, "#28475a")
+  })
+
+  brush.at(x, top, layout.column * 0.085, () => paint_flag(brush))
+}
+
+fn paint_flag(brush: Brush) {
+  for across in 0..7 {
+    flutter = 0.09 * F64(across) * (brush.time * 4.0 - F64(across) * 0.8).sin()
+    for down in 0..7 {
+      brush.pen.fill_style = wiphala[(down - across).floor_mod(7)]
+      brush.pen.fill_rect(F64(across) + 0.4, F64(down) + flutter, 1.1, 1.1)
+    }
+  }
+}
+
+// A family that's on its way comes nearer with each turn, and goes back if it finds no room.
+pub fn paint_newcomers(brush: Brush, round: Round) {
+  played = round.last else return paint_approach(brush, round, 1.0)
+  match played.outcome.arrival {
+    :turned_away(family) if not round.is_settled() => {
+      paint_travelers(brush, family, 1.0 - ease(round.since_press, 0.4, motion.gone_at))
+    }
+    :settled(family) if not round.is_settled() => {
+      brush.faded(
+        1.0 - ease(round.since_press, 0.4, 0.9),
+        () => paint_travelers(brush, family, 1.0),
+      )
+    }
+    else => paint_approach(brush, round, ease(round.since_press, 0.0, 0.65))
+  }
+}
+
+fn paint_approach(brush: Brush, round: Round, share_of_turn: F64) {
+  game = round.game
+  if game.is_over() or not game.expects_family() { return }
+  turns = F64(turns_per_season - turns_left(game.turn)) + share_of_turn
+  paint_travelers(brush, game.families_seen, turns / F64(turns_per_season))
+}
+
+fn paint_travelers(brush: Brush, family: Int, nearness: F64) {
+  layout = brush.layout
+  y = layout.waterline - layout.unit() * mix(0.85, 0.3, nearness) + (brush.time * 1.8).sin()
+  brush.faded(ease(nearness, 0.0, 0.2), () => {
+    brush.at(
+      layout.x(mix(24.6, 23.4, nearness)),
+      y,
+      layout.column * mix(0.3, 0.75, nearness),
+      () => { figures.paint_travelers(brush, family) },
+    )
+  })
+}
