@@ -5,6 +5,7 @@ import ./brush { Brush }
 import ./climate { climate_of }
 import ./curves { ease, mix }
 import ./debris
+import ./guides
 import ./motion
 import ./reeds
 import ./settlement
@@ -17,17 +18,24 @@ pub fn paint(brush: Brush, round: Round) {
   brush.pen.line_join = :round
   climate = climate_of(round)
   ribbons = motion.ribbons(round)
+  readiness = if round.is_sliding() { ease(round.seconds_sliding(), -0.04, 0.08) } else { 0.0 }
 
   sky.paint(brush, climate)
   water.paint_depths(brush, climate)
   settlement.paint_newcomers(brush, round)
+  brush.faded(readiness, () => guides.paint_beam(brush, round.aim()))
   settlement.paint_stake(brush)
   settlement.paint_houses(brush, round, ribbons)
   paint_stack(brush, round, ribbons)
   if round.last is some(played) { debris.paint(brush, played, ribbons, round.since_press) }
   water.paint_surface(brush, climate)
   sky.paint_weather(brush, climate)
-  if round.is_sliding() { paint_next_mat(brush, round) }
+  guides.paint_ruler(brush)
+  brush.faded(readiness, () => {
+    guides.paint_seams(brush, round, ribbons)
+    guides.paint_ground(brush, round.game.island)
+    paint_next_mat(brush, round)
+  })
 }
 
 fn paint_stack(brush: Brush, round: Round, ribbons: [Ribbon]) {
@@ -43,12 +51,7 @@ fn paint_stack(brush: Brush, round: Round, ribbons: [Ribbon]) {
 
 fn paint_next_mat(brush: Brush, round: Round) {
   left = round.position()
-  ribbon = Ribbon {
-    seed: round.game.island.clock,
-    left,
-    right: left + F64(round.game.mat_width()),
-    opacity: ease(round.seconds_sliding(), 0.0, 0.12),
-  }
+  ribbon = Ribbon { seed: round.game.island.clock, left, right: left + F64(round.game.mat_width()) }
 
   reeds.paint(brush, ribbon, 1.0, _ => brush.layout.rail())
 }

@@ -12,7 +12,7 @@ const strands = 7
 const end_gap = 0.05
 
 const shades = [hex(0x5fae3e), hex(0xa9c24a), hex(0xe6c764), hex(0xc2924a), hex(0x7a5433)]
-const alarm = hex(0xff5a3c)
+const alarm = hex(0xff3d1f)
 
 // `depth` gives the depth of the mat's middle at each place along it.
 pub fn paint(brush: Brush, ribbon: Ribbon, thickness: F64, depth: fn(F64) -> F64) {
@@ -80,7 +80,7 @@ fn paint_ties(brush: Brush, spine: [(F64, F64)], half: F64, shade: Color) {
 
 // A marked mat has stripes as well as its color, for eyes that can't tell red from green.
 fn paint_mark(brush: Brush, spine: [(F64, F64)], half: F64) {
-  glow = alarm.toward(white, 0.12 + 0.12 * (brush.time * 5.0).sin()).css()
+  glow = alarm.toward(hex(0xffa030), 0.2 + 0.2 * (brush.time * 5.0).sin()).css()
   for step in 1..spine.size - 3 by 4 {
     brush.shape(
       shifted(spine[step..step + 2], half) + shifted(spine[step + 2..step + 4], -half).reversed(),
