@@ -1,11 +1,25 @@
 @import "stet/look";
 
-@palette { color: #e9b949 }
+@palette { color: #f0c659; gray: cool }
+
+:root {
+  --straw: #f7d57a;
+  --mist: #c5dae6;
+  --night: #0b2238;
+  --glass: rgb(9 28 48 / 0.74);
+  --font-size: 16px;
+  --font-heading: "Iowan Old Style", "Palatino Linotype", Palatino, Georgia, serif;
+  background: var(--night);
+}
 
 main {
   position: fixed;
   inset: 0;
   overflow: hidden;
+  color: white;
+  user-select: none;
+  -webkit-user-select: none;
+  -webkit-tap-highlight-color: transparent;
 }
 
 canvas {
@@ -14,4 +28,15 @@ canvas {
   width: 100%;
   height: 100%;
   touch-action: none;
+}
+
+/* A press on the figures goes through to the canvas, and lays the mat. */
+.top {
+  position: absolute;
+  inset: 0.6rem 0.6rem auto;
+  display: flex;
+  align-items: start;
+  justify-content: space-between;
+  gap: 0.5rem;
+  pointer-events: none;
 }

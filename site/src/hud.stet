@@ -1,0 +1,63 @@
+// The figures along the top, and the lines of news and advice.
+import icons { Icon }
+import ./game { Game, losses_allowed, mends_for_long_mat }
+import ./play
+import ./seasons { Season, turns_per_season }
+import ./words
+
+pub view Figures(game: Game) {
+  live laid = turns_per_season - seasons.turns_left(game.turn)
+  live width = game.island.ground.width()
+
+  <dl class="figures">
+    <div id="season">
+      <dt>"Year {seasons.years_passed(game.turn) + 1}"</dt>
+      <dd>
+        <Icon name={icon_of(game.season())}/>
+        {game.season().title}
+        <Pips filled={@laid} total={turns_per_season} noun="mats laid this season"/>
+      </dd>
+    </div>
+    <div id="kept"><dt>"Seasons"</dt><dd>"{game.seasons_kept()}"</dd></div>
+    <div id="room" class.short={@width < game.columns_needed()}>
+      <dt>"Columns"</dt>
+      <dd>"{@width} " <small>"need {game.columns_needed()}"</small></dd>
+    </div>
+    <div id="lost" class.short={game.families_lost >= losses_allowed - 1}>
+      <dt>"Families lost"</dt>
+      <dd>"{game.families_lost} " <small>"of {losses_allowed}"</small></dd>
+    </div>
+    <div id="mends">
+      <dt>"Long mat"</dt>
+      <dd><Pips filled={game.mends} total={mends_for_long_mat} noun="mends"/></dd>
+    </div>
+  </dl>
+}
+
+fn icon_of(season: Season) -> icons.Drawing {
+  match season {
+    :harvest => icons.wheat
+    :dry => icons.sun
+    :winds => icons.wind
+    :rains => icons.cloud_rain
+  }
+}
+
+view Pips(filled: Int, total: Int, noun: Str) {
+  <span class="pips" role="img" aria-label="{filled} of {total} {noun}">
+    for pip in 0..total { <i class.filled={pip < filled}></i> }
+  </span>
+}
+
+pub view Commentary() {
+  live advice = words.advice(play.game)
+
+  <div class="news" role="status">
+    for place, remark in play.news key (play.game.turn, place) {
+      <p class="tone-{remark.tone.name}">{remark.text}</p>
+    }
+  </div>
+  if not play.game.is_over() {
+    <p class="advice tone-{@advice.tone.name}" aria-live="polite">{@advice.text}</p>
+  }
+}

@@ -1,0 +1,90 @@
+// What the page says about a game.
+import ./game { Game, Outcome, losses_allowed }
+import ./mat { anchor }
+import ./seasons { Season }
+import ./warnings
+
+pub type Tone = plain | good | bad
+
+pub data Remark { text: Text, tone: Tone = :plain }
+
+table forecast(season: Season) -> Str {
+  :harvest => "Harvest time: the reeds are long."
+  :dry     => "The dry season: short reeds, but slow rot."
+  :winds   => "The winds are here, and the mat comes in gusts."
+  :rains   => "The rains are here. Two mats may rot at once."
+}
+
+// What came of a turn, where `game` is as the turn left it.
+pub fn news(outcome: Outcome, game: Game) -> List<Remark> {
+  var remarks = List<Remark>()
+  if island_news(outcome, game) is some(remark) { remarks.push(remark) }
+  if not outcome.departed.is_empty() {
+    leavers = outcome.departed.size.with_noun("family", "families")
+    remarks.push(Remark { text: "No room: {leavers} had to leave.", tone: :bad })
+  }
+
+  match outcome.arrival {
+    :settled(_) => remarks.push(Remark { text: "A new family moves in!", tone: :good })
+    :turned_away(_) =>
+      remarks.push(Remark { text: "No room: the new family turns back.", tone: :bad })
+    :nobody => {}
+  }
+
+  is_new_season = seasons.turns_left(game.turn) == seasons.turns_per_season
+  if is_new_season and not game.is_over() { remarks.push(Remark { text: forecast(game.season()) }) }
+  remarks
+}
+
+fn island_news(outcome: Outcome, game: Game) -> Remark? {
+  change = outcome.change
+  if game.island.mats.is_empty() {
+    return Remark { text: "Nothing holds the stake. The island drifts away.", tone: :bad }
+  }
+
+  if change.drifted == [change.laid] {
+    return Remark { text: "That mat overlapped nothing that lasted, and floats off.", tone: :bad }
+  }
+
+  if not change.drifted.is_empty() { return Remark { text: "A section drifts away.", tone: :bad } }
+  if not outcome.is_mend { return none }
+  Remark {
+    text: if game.has_long_mat() { "Mended! You've earned a long mat." } else { "Mended!" },
+    tone: :good,
+  }
+}
+
+// The most pressing thing to do with this turn's mat.
+pub fn advice(game: Game) -> Remark {
+  island = game.island
+  parting = warnings.parting_seams(island)
+  shortfall = game.columns_needed() - island.ground.width()
+  if game.turn == 0 {
+    return Remark {
+      text: "The striped mat rots this turn. Tap or press Space to lay yours across the red seam.",
+    }
+  }
+
+  if not island.unmarked().any(mat => mat.span.covers(anchor)) {
+    return Remark {
+      text: "The last mat on the stake is rotting. Cover the stake, or lose everything!",
+      tone: :bad,
+    }
+  }
+
+  if shortfall > 0 {
+    turns = seasons.turns_left(game.turn)
+    when = if turns == 1 { "after this mat" } else { "in {turns} mats" }
+    return Remark {
+      text: "A family arrives {when}. Widen the island by {shortfall.with_noun("column", "columns")}.",
+    }
+  }
+
+  Remark {
+    text: match parting.size {
+      0 => "No seam opens this turn. Build outward, or cover an old one."
+      1 => "Cover the red seam."
+      else => "Cover the {parting.size} red seams, or as many as you can."
+    },
+  }
+}
