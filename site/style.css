@@ -40,3 +40,13 @@ canvas {
   gap: 0.5rem;
   pointer-events: none;
 }
+
+canvas:focus { outline: none }
+
+.tools { display: flex; gap: 0.4rem; margin-inline-start: auto; pointer-events: auto }
+.tools button { width: 2.6rem; height: 2.6rem; border: 0; border-radius: 50%; background: var(--glass) }
+.tools button:hover { background: var(--night) }
+
+@media (max-width: 760px) and (orientation: portrait) {
+  .tools { flex-direction: column }
+}

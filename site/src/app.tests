@@ -1,15 +1,101 @@
-import test_tabs { BrowserTab, css, open_tab, wait }
+import test_tabs { css, open_tab, role, wait }
+import ./visits { figures, lose, mats_laid, play_first_season, playing }
 
 with test_tabs
 
-fn figures(tab: BrowserTab) -> List<Text> { tab.texts(css(".figures dd")) }
-
-test "the figures follow the game" {
+test "Space starts the game without laying a mat" {
   tab = open_tab("/")
+  tab.press("space")
+  expect not tab.is_visible("Start") and mats_laid(tab) == "0 of 5 mats laid this season"
+  tab.press("space")
+  expect mats_laid(tab) == "1 of 5 mats laid this season"
+}
+
+test "the figures follow a loss" {
+  tab = playing()
   expect figures(tab) == ["Harvest", "0", "15 need 12", "0 of 3", ""]
   wait(1s)
   tab.press("space")
   expect figures(tab) == ["Harvest", "0", "10 need 12", "0 of 3", ""]
   expect tab.texts(css(".news p")) == ["A section drifts away."]
   expect tab.is_visible("A family arrives in 4 mats. Widen the island by 2 columns.")
+}
+
+test "a well played season brings a family and the dry season" {
+  set_time_limit(120s)
+  tab = playing()
+  play_first_season(tab)
+  expect figures(tab) == ["Dry season", "1", "16 need 12", "0 of 3", ""]
+  expect tab.attribute(css("#mends .pips"), "aria-label") == "2 of 3 mends"
+  expect tab.texts(css(".news p"))
+    == ["A new family moves in!", "The dry season: short reeds, but slow rot."]
+}
+
+test "a double click, a held key and a right click lay one mat between them" {
+  tab = playing()
+  tab.right_click(css("canvas"))
+  expect mats_laid(tab) == "0 of 5 mats laid this season"
+  tab.double_click(css("canvas"))
+  tab.key_down("space")
+  wait(2s)
+  tab.key_repeat("space")
+  expect mats_laid(tab) == "1 of 5 mats laid this season"
+}
+
+test "a pause holds the mat where it is, and resuming doesn't lay it" {
+  tab = playing()
+  wait(1500ms)
+  tab.press("escape")
+  wait(1500ms)
+  expect tab.is_visible(role(:dialog, "Paused"))
+  tab.press("space")
+  expect mats_laid(tab) == "0 of 5 mats laid this season"
+  tab.press("space")
+  expect tab.texts(css(".news p")) == ["Mended!"]
+}
+
+test "after the Pause button, Space lays the mat and doesn't press the button again" {
+  tab = playing()
+  tab.click("Pause")
+  tab.press("escape")
+  tab.press("space")
+  expect not tab.is_visible("Resume") and mats_laid(tab) == "1 of 5 mats laid this season"
+}
+
+test "going to another tab pauses the game" {
+  tab = playing()
+  tab.hide()
+  tab.show()
+  tab.click("Give up this island")
+  expect tab.is_visible("Start") and tab.count(css(".figures")) == 0
+}
+
+test "the gentle pace slides more slowly" {
+  tab = open_tab("/?lake=1")
+  tab.click("Gentle")
+  tab.click("Start")
+  wait(1500ms)
+  tab.press("space")
+  expect tab.texts(css(".news p")) == ["A section drifts away."]
+}
+
+test "a lost game is summed up, and the next starts afresh" {
+  set_time_limit(120s)
+  tab = playing()
+
+  // The second mat leaves room for one house of three, and the fifth turns a family away.
+  lose(tab)
+  expect tab.texts(css(".summary h2")) == ["0 seasons afloat"]
+  expect tab.is_visible("You laid 5 mats on lake 1.")
+  tab.click("Play again")
+  expect figures(tab) == ["Harvest", "0", "15 need 12", "0 of 3", ""]
+  expect tab.count(css(".news p")) == 0
+}
+
+test "a lake that doesn't exist is ignored" {
+  lake = each("0", "10000", "reeds")
+  tab = open_tab("/?lake={lake}")
+  expect not tab.has_text(css(".title"), "invited")
+  tab.visit("/?lake=9999")
+  expect tab.has_text(css(".title"), "invited to lake 9999")
 }

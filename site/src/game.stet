@@ -22,7 +22,8 @@ const opening = [
 ]
 
 // Each lake has its own run of mats, which is the same for everyone who plays on it.
-pub type Lake = Int where 1 <= it <= 9999
+pub type Lake = Int where 1 <= it <= last_lake
+pub const last_lake = 9999
 
 pub type Game {
   pub readonly lake: Lake,

@@ -1,15 +1,56 @@
 // The game that's on the page, and what the player can do to it.
+import router
+import ./game { Lake, last_lake }
 import ./round { Round }
+import ./slide { Pace }
 import ./words { Remark }
 
+pub type Screen = title | playing | paused | finished
+
+pub var screen = Screen.title
 pub var round = Round(1, :lively)
 pub var news: List<Remark> = []
 
 pub live game = @round.game
 
-pub fn tick(seconds: F64) { @round.advance(seconds) }
+// An address such as ?lake=42 deals the same mats every time.
+pub live linked_lake = Lake.of(router.query("lake")?.to_int() else 0)
+
+pub fn start(pace: Pace) {
+  @round = Round(@linked_lake else (1 + Random.below(last_lake)), pace)
+  @news = []
+  resume()
+}
+
+pub fn resume() {
+  @screen = :playing
+  Window.focus("lake")
+}
+
+pub fn pause() {
+  if @screen == :playing and not @round.game.is_over() { @screen = :paused }
+}
+
+pub fn show_title() {
+  @round = Round(1, :lively)
+  @screen = :title
+}
+
+pub fn tick(seconds: F64) {
+  if @screen != :playing and @screen != :finished { return }
+  @round.advance(seconds)
+  if @screen == :playing and @round.is_finished() { @screen = :finished }
+}
 
 pub fn lay_mat() {
+  if @screen != :playing { return }
   outcome = @round.press() else return
   @news = words.news(outcome, @round.game)
+}
+
+task pause_when_away {
+  loop {
+    await Window.wait_for(["blur", "visibilitychange"])
+    pause()
+  }
 }

@@ -10,6 +10,8 @@ const longest_frame = 0.1
 
 pub view Stage() {
   <canvas
+    id="lake"
+    tabindex="-1"
     role="img"
     aria-label="The island"
     on.pointerdown={if event.button == 0 { play.lay_mat() }}
@@ -24,7 +26,8 @@ fn animate(canvas: HTMLCanvasElement) {
     now = await Window.next_frame()
     play.tick(min((now - last_frame) / 1000.0, longest_frame))
     last_frame = now
-    picture.paint(Brush { pen, layout: fit(canvas, pen), time: now / 1000.0 }, play.round)
+    time = if Window.matches_media("(prefers-reduced-motion: reduce)") { 0.0 } else { now / 1000.0 }
+    picture.paint(Brush { pen, layout: fit(canvas, pen), time }, play.round, play.screen != :title)
   }
 }
 

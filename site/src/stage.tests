@@ -1,14 +1,9 @@
 // These read the canvas back. In a window of this size a column is 40 pixels wide, the first one
 // starts at 20, a layer is about 21 high, and the waterline is at 342.
-import test_tabs { BrowserTab, TestColor, css, open_tab, wait }
+import test_tabs { BrowserTab, TestColor, css, wait }
+import ./visits { playing }
 
 with test_tabs
-
-fn playing() -> BrowserTab {
-  tab = open_tab("/")
-  tab.resize(1040, 560)
-  tab
-}
 
 fn color(tab: BrowserTab, edge: F64, y: F64) -> TestColor {
   tab.color_at(css("canvas"), 20.0 + 40.0 * edge, y)

@@ -13,12 +13,16 @@ import ./sky
 import ./stack { Ribbon }
 import ./water
 
-pub fn paint(brush: Brush, round: Round) {
+pub fn paint(brush: Brush, round: Round, has_begun: Bool) {
   brush.pen.line_cap = :round
   brush.pen.line_join = :round
   climate = climate_of(round)
   ribbons = motion.ribbons(round)
-  readiness = if round.is_sliding() { ease(round.seconds_sliding(), -0.04, 0.08) } else { 0.0 }
+  readiness = if has_begun and round.is_sliding() {
+    ease(round.seconds_sliding(), -0.04, 0.08)
+  } else {
+    0.0
+  }
 
   sky.paint(brush, climate)
   water.paint_depths(brush, climate)
@@ -30,7 +34,7 @@ pub fn paint(brush: Brush, round: Round) {
   if round.last is some(played) { debris.paint(brush, played, ribbons, round.since_press) }
   water.paint_surface(brush, climate)
   sky.paint_weather(brush, climate)
-  guides.paint_ruler(brush)
+  if has_begun { guides.paint_ruler(brush) }
   brush.faded(readiness, () => {
     guides.paint_seams(brush, round, ribbons)
     guides.paint_ground(brush, round.game.island)

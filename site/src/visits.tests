@@ -1,0 +1,35 @@
+// Steps that the page tests share.
+import test_tabs { BrowserTab, css, open_tab, wait }
+
+// Lake 1 deals mats that are 8, 6, 7, 6 and 7 columns wide. In the first year's calm seasons they
+// slide at 7 columns a second, from the left on the first turn and then from each side in turn.
+pub fn playing() -> BrowserTab {
+  tab = open_tab("/?lake=1")
+  tab.resize(1040, 560)
+  tab.click("Start")
+  tab
+}
+
+pub fn figures(tab: BrowserTab) -> List<Text> { tab.texts(css(".figures dd")) }
+
+pub fn mats_laid(tab: BrowserTab) -> Text? { tab.attribute(css("#season .pips"), "aria-label") }
+
+// These land at columns 14, 6, 10, 10 and 6, and leave the island on columns 6 to 22.
+pub fn play_first_season(tab: BrowserTab) {
+  tab.set_frame_rate(30)
+  for delay in [2020ms, 2500ms, 2080ms, 1940ms, 1510ms] {
+    wait(delay)
+    tab.click(css("canvas"))
+  }
+}
+
+// Lays each mat as soon as it appears, at the lake's edge, until the game is lost.
+pub fn lose(tab: BrowserTab) {
+  tab.set_frame_rate(10)
+  while tab.count(css(".advice")) > 0 {
+    tab.press("space")
+    wait(600ms)
+  }
+
+  wait(2s)
+}
