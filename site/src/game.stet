@@ -67,7 +67,7 @@ pub fn Game.is_over(self) -> Bool {
 pub fn Game.season(self) -> Season { seasons.season_of(@turn) }
 
 // The season in which the game was lost doesn't count, even if that was on its last turn.
-pub fn Game.seasons_kept(self) -> Int {
+pub fn Game.seasons_kept(self) -> Size {
   seasons.seasons_passed(if @is_over() { max(@turn - 1, 0) } else { @turn })
 }
 

@@ -1,6 +1,7 @@
 // The game that's on the page, and what the player can do to it.
 import router
 import ./game { Lake, last_lake }
+import ./records
 import ./round { Round }
 import ./slide { Pace }
 import ./words { Remark }
@@ -11,6 +12,9 @@ pub var screen = Screen.title
 pub var round = Round(1, :lively)
 pub var news: List<Remark> = []
 
+// The record as it stood when this game began.
+pub var record_to_beat = 0
+
 pub live game = @round.game
 
 // An address such as ?lake=42 deals the same mats every time.
@@ -19,6 +23,7 @@ pub live linked_lake = Lake.of(router.query("lake")?.to_int() else 0)
 pub fn start(pace: Pace) {
   @round = Round(@linked_lake else (1 + Random.below(last_lake)), pace)
   @news = []
+  @record_to_beat = records.best(pace)
   resume()
 }
 
@@ -46,6 +51,9 @@ pub fn lay_mat() {
   if @screen != :playing { return }
   outcome = @round.press() else return
   @news = words.news(outcome, @round.game)
+
+  // A record is saved as it's set, so that closing the page doesn't lose it.
+  records.note(@round.pace, @round.game.seasons_kept())
 }
 
 task pause_when_away {

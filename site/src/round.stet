@@ -6,10 +6,14 @@ import ./slide { Pace }
 // A turn that's been played, with the game as it stood before, so that it can be shown happening.
 pub data Played { before: Game, outcome: Outcome, released_at: F64 }
 
+// The island's ground before and after one turn, and where that turn's mat was laid.
+pub data Row { before: Span, after: Span, laid: Span }
+
 pub type Round {
   pub readonly game: Game,
   pub readonly pace: Pace,
   pub readonly last: Played? = none,
+  pub readonly history: List<Row> = [],
   pub readonly since_press: F64 = 0.0,
 }
 
@@ -57,6 +61,12 @@ pub fn Round.press(edit self) -> Outcome? {
   before = copy @game
   released_at = @position()
   outcome = @game.play(@aim().left)
+  @history.push(Row {
+    before: before.island.ground,
+    after: @game.island.ground,
+    laid: outcome.change.laid.span,
+  })
+
   @last = Played { before, outcome, released_at }
   @since_press = 0.0
   outcome

@@ -58,6 +58,9 @@ hgroup p {
 .summary { display: grid; gap: 0.6rem; width: 19rem }
 .summary p { margin: 0; color: var(--mist) }
 .summary h2 { margin: 0; color: var(--straw); font-size: 2.1rem; line-height: 1.1 }
+.summary .new { color: #a5ec70; font-weight: 700 }
+.summary .link { justify-self: start }
+.summary .notice { min-height: 1.3rem; font-size: 0.85rem; user-select: text; -webkit-user-select: text }
 .summary .buttons { margin-top: 0.6rem }
 
 @keyframes surface { from { opacity: 0; translate: 0 1rem } }

@@ -1,8 +1,11 @@
 // What's shown over the lake before a game, while it's paused, and after it.
+import browser
 import widgets/dialog
 import ./game { Game }
 import ./play
+import ./records
 import ./slide { Pace }
+import ./tapestry { Tapestry }
 
 var pace = Pace.lively
 
@@ -19,9 +22,16 @@ pub view Title() {
           <button aria-pressed={@pace == choice} on.click={@pace = choice}>{choice.title}</button>
         }
       </div>
+      if records.best(@pace) > 0 { <Best/> }
       if play.linked_lake is some(lake) { <p>"You've been invited to lake {lake}."</p> }
     </div>
   </section>
+}
+
+view Best() {
+  <p class="best">
+    "Your best at this pace is {records.best(@pace).with_noun("season", "seasons")}."
+  </p>
 }
 
 pub view Paused() {
@@ -46,10 +56,36 @@ pub view Ending(game: Game) {
       <p>{@cause}</p>
       <h2>"{game.seasons_kept().with_noun("season", "seasons")} afloat"</h2>
       <p>"You laid {game.turn.with_noun("mat", "mats")} on lake {game.lake}."</p>
+      if game.seasons_kept() > play.record_to_beat {
+        <p class="best new">"That's a new record!"</p>
+      } else if records.best(@pace) > 0 {
+        <Best/>
+      }
       <div class="buttons">
         <button class="primary" autofocus on.click={play.start(@pace)}>"Play again"</button>
         <button on.click={play.show_title()}>"Change pace"</button>
       </div>
+      <Challenge game={game}/>
     </div>
+    <Tapestry rows={play.round.history}/>
   </section>
+}
+
+// Copies a link that deals a friend the same mats.
+view Challenge(game: Game) {
+  var notice = ""
+
+  fn copy_link() {
+    link = "{window.location.origin}{window.location.pathname}?lake={game.lake}"
+    lasted = game.seasons_kept().with_noun("season", "seasons")
+    is_copied = await Clipboard.write("I kept my reed island afloat for {lasted}. Can you? {link}")
+    @notice = if is_copied {
+      "Copied. The link deals the same mats."
+    } else {
+      "Send them this link: {link}"
+    }
+  }
+
+  <button class="link" on.click={await copy_link()}>"Challenge a friend"</button>
+  <p class="notice" role="status">{@notice}</p>
 }

@@ -1,0 +1,55 @@
+import test_tabs { BrowserTab, css, open_tab }
+import ./visits { lose, play_first_season, playing }
+
+with test_tabs
+
+test "a record is kept for its own pace, even if the page is closed in mid-game" {
+  set_time_limit(120s)
+  tab = playing()
+  play_first_season(tab)
+  tab.reload()
+  expect tab.texts(css(".best")) == ["Your best at this pace is 1 season."]
+  tab.click("Gentle")
+  expect tab.count(css(".best")) == 0
+}
+
+test "beating the record is announced, and the friend's link has the score and the lake" {
+  set_time_limit(120s)
+  tab = playing()
+  play_first_season(tab)
+
+  // Mats laid at the lake's edges hold for two more seasons, and the fourth ends on its first turn.
+  lose(tab)
+  expect tab.is_visible("You laid 16 mats on lake 1.")
+  expect tab.texts(css(".summary h2")) == ["3 seasons afloat"]
+  expect tab.texts(css(".best")) == ["That's a new record!"]
+
+  tab.click("Challenge a friend")
+  message = tab.copied() else ""
+  expect message.starts_with("I kept my reed island afloat for 3 seasons. Can you? http")
+  expect message.ends_with("/?lake=1") and tab.is_visible("Copied. The link deals the same mats.")
+}
+
+test "a worse game leaves the record alone" {
+  set_time_limit(120s)
+  tab = open_tab("/?lake=1")
+  tab.store(:local, "fresh-reeds-records", `{"gentle":9,"lively":4}`)
+  tab.click("Start")
+  lose(tab)
+  expect tab.texts(css(".best")) == ["Your best at this pace is 4 seasons."]
+}
+
+fn thread(tab: BrowserTab, turn: Int, kind: Str) -> List<Text?> {
+  ["x", "width", "y"].map(name => tab.attribute(css("figure g:nth-child({turn}) .{kind}"), name))
+}
+
+test "the tapestry has a row for each turn, from the bottom up" {
+  set_time_limit(120s)
+  tab = playing()
+  lose(tab)
+  expect tab.count(css("figure g")) == 5
+  expect thread(tab, 1, "lost") == ["5", "15", "19"]
+  expect thread(tab, 1, "ground") == ["0", "15", "19"]
+  expect thread(tab, 1, "laid") == ["0", "8", "19"]
+  expect thread(tab, 2, "ground") == ["10", "5", "18"]
+}
