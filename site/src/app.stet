@@ -4,13 +4,15 @@ import widgets/shortcuts { Command }
 import ./hud
 import ./play
 import ./screens
+import ./sound
 import ./stage { Stage }
 
-type Key = lay | pause
+type Key = lay | pause | mute
 
 const commands: List<Command<Key>> = [
   Command { id: Key.lay, label: "Lay the mat", keys: "space" },
   Command { id: Key.pause, label: "Pause", keys: "escape" },
+  Command { id: Key.mute, label: "Turn the sound off or on", keys: "m" },
 ]
 
 var listener = shortcuts.Listener()
@@ -24,6 +26,7 @@ fn press(event: KeyEvent) {
   match key {
     :lay => play.lay_mat()
     :pause => play.pause()
+    :mute => sound.toggle()
   }
 }
 
@@ -44,6 +47,14 @@ view Page() {
             <Icon name={icons.pause}/>
           </button>
         }
+        <button
+          class="icon"
+          aria-label="Mute"
+          aria-pressed={sound.is_muted}
+          on.click={sound.toggle()}
+        >
+          <Icon name={if sound.is_muted { icons.volume_x } else { icons.volume_2 }}/>
+        </button>
       </div>
     </header>
   </main>

@@ -99,3 +99,15 @@ test "a lake that doesn't exist is ignored" {
   tab.visit("/?lake=9999")
   expect tab.has_text(css(".title"), "invited to lake 9999")
 }
+
+test "muting is remembered, and Space still lays the mat after the button is clicked" {
+  tab = playing()
+  tab.click("Mute")
+  tab.press("space")
+  expect mats_laid(tab) == "1 of 5 mats laid this season"
+  tab.reload()
+  expect tab.attribute("Mute", "aria-pressed") == "true"
+  tab.click("Start")
+  tab.press("m")
+  expect tab.attribute("Mute", "aria-pressed") == "false"
+}

@@ -4,6 +4,7 @@ import ./game { Lake, last_lake }
 import ./records
 import ./round { Round }
 import ./slide { Pace }
+import ./sound
 import ./words { Remark }
 
 pub type Screen = title | playing | paused | finished
@@ -30,6 +31,7 @@ pub fn start(pace: Pace) {
 pub fn resume() {
   @screen = :playing
   Window.focus("lake")
+  sound.wake()
 }
 
 pub fn pause() {
@@ -51,6 +53,7 @@ pub fn lay_mat() {
   if @screen != :playing { return }
   outcome = @round.press() else return
   @news = words.news(outcome, @round.game)
+  sound.play_turn(outcome, @round.game)
 
   // A record is saved as it's set, so that closing the page doesn't lose it.
   records.note(@round.pace, @round.game.seasons_kept())

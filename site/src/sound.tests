@@ -1,0 +1,15 @@
+fn last_tune(lefts: [Int]) -> List<Int> {
+  var game = Game(1), notes = List<Int>()
+  for left in lefts {
+    outcome = game.play(left)
+    notes = tune(outcome, game)
+  }
+
+  notes
+}
+
+test "each mend in a run is higher, a loss falls, and a quiet turn has no tune" {
+  expect last_tune([14]) == [5, 7] and last_tune([14, 6]) == [6, 8]
+  expect last_tune([15]) == [3, 1]
+  expect last_tune([14, 6, 10]).is_empty()
+}
