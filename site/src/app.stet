@@ -1,61 +1,56 @@
 // Fresh Reeds on Top: a stacking game about keeping a floating island in one piece.
 import icons { Icon }
-import widgets/shortcuts { Command }
+import ./help { Help }
 import ./hud
+import ./keys
 import ./play
 import ./screens
 import ./sound
 import ./stage { Stage }
 
-type Key = lay | pause | mute
+var shows_help = false
 
-const commands: List<Command<Key>> = [
-  Command { id: Key.lay, label: "Lay the mat", keys: "space" },
-  Command { id: Key.pause, label: "Pause", keys: "escape" },
-  Command { id: Key.mute, label: "Turn the sound off or on", keys: "m" },
-]
-
-var listener = shortcuts.Listener()
-
-fn press(event: KeyEvent) {
-  if play.screen != :playing { return }
-  key = @listener.press(event, commands) else return
-
-  // A key that's held down counts once.
-  if event.repeat { return }
-  match key {
-    :lay => play.lay_mat()
-    :pause => play.pause()
-    :mute => sound.toggle()
-  }
-}
+live is_in_game = play.screen is :playing | :paused
 
 view Page() {
-  <main class="dark" on.keydown={press(event)}>
+  <main class="dark" on.keydown={keys.press(event)}>
     <Stage/>
     match play.screen {
       :title => <screens.Title/>
       :playing => <hud.Commentary/>
-      :paused => <screens.Paused/>
+      :paused => if not @shows_help { <screens.Paused/> }
       :finished => <screens.Ending game={play.game}/>
     }
     <header class="top">
-      if play.screen is :playing | :paused { <hud.Figures game={play.game}/> }
-      <div class="tools">
-        if play.screen is :playing | :paused {
-          <button class="icon" aria-label="Pause" on.click={play.pause()}>
-            <Icon name={icons.pause}/>
-          </button>
-        }
-        <button
-          class="icon"
-          aria-label="Mute"
-          aria-pressed={sound.is_muted}
-          on.click={sound.toggle()}
-        >
-          <Icon name={if sound.is_muted { icons.volume_x } else { icons.volume_2 }}/>
-        </button>
-      </div>
+      if @is_in_game { <hud.Figures game={play.game}/> }
+      <Tools/>
     </header>
+    if @shows_help { <Help on.close={close_help()}/> }
   </main>
+}
+
+view Tools() {
+  <div class="tools">
+    if @is_in_game {
+      <button class="icon" aria-label="Pause" on.click={play.pause()}>
+        <Icon name={icons.pause}/>
+      </button>
+    }
+    <button class="icon" aria-label="Mute" aria-pressed={sound.is_muted} on.click={sound.toggle()}>
+      <Icon name={if sound.is_muted { icons.volume_x } else { icons.volume_2 }}/>
+    </button>
+    <button class="icon" aria-label="How to play" on.click={open_help()}>
+      <Icon name={icons.circle_question_mark}/>
+    </button>
+  </div>
+}
+
+fn open_help() {
+  play.pause()
+  @shows_help = true
+}
+
+fn close_help() {
+  @shows_help = false
+  if play.screen == :paused { play.resume() }
 }

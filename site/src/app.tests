@@ -111,3 +111,21 @@ test "muting is remembered, and Space still lays the mat after the button is cli
   tab.press("m")
   expect tab.attribute("Mute", "aria-pressed") == "false"
 }
+
+test "the game waits while the help is open, and goes on from the same place" {
+  tab = playing()
+  wait(1500ms)
+  tab.click("How to play")
+  wait(1500ms)
+  expect tab.is_visible(role(:dialog, "How to play")) and not tab.is_visible("Resume")
+  tab.click("Got it")
+  tab.press("space")
+  expect tab.texts(css(".news p")) == ["Mended!"]
+}
+
+test "closing the help on the title screen doesn't start a game" {
+  tab = open_tab("/")
+  tab.click("How to play")
+  tab.press("escape")
+  expect tab.is_visible("Start") and not tab.is_visible("Got it")
+}
