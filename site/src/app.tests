@@ -19,6 +19,21 @@ test "the figures follow a loss" {
   expect figures(tab) == ["Harvest", "0", "10 need 12", "0 of 3", ""]
   expect tab.texts(css(".news p")) == ["A section drifts away."]
   expect tab.is_visible("A family arrives in 4 mats. Widen the island by 2 columns.")
+  expect tab.name_of(css("canvas")) == "An island on columns 6 to 15, with 3 houses."
+}
+
+test "news stays for four seconds of play, however long the game is paused" {
+  tab = playing()
+  tab.set_frame_rate(10)
+  expect tab.name_of(css("canvas")).ends_with("About to open after column 15.")
+  tab.press("space")
+  wait(3s)
+  tab.click("Pause")
+  wait(2s)
+  tab.click("Resume")
+  expect tab.count(css(".news p")) == 1
+  wait(1200ms)
+  expect tab.count(css(".news p")) == 0
 }
 
 test "a well played season brings a family and the dry season" {

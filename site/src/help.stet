@@ -16,12 +16,18 @@ pub view Help(on.close) {
       "On Lake Titicaca, Uros families live on islands of totora reed, and lay fresh reeds on top as the old ones rot away below."
     </p>
     <ul>
-      <Rule title="Overlap to bind." text="Tap, click or press Space to lay the mat. It binds every mat that it shares a column with. Touching end to end isn't enough.">
+      <Rule
+        title="Overlap to bind."
+        text="Tap, click or press Space to lay the mat. It binds every mat that it shares a column with. Touching end to end isn't enough."
+      >
         <Bundle x={4} y={32} width={35} color="#e6c764"/>
         <Bundle x={41} y={32} width={35} color="#e6c764"/>
         <Bundle x={22} y={21} width={36} color="#5fae3e"/>
       </Rule>
-      <Rule title="Cover the seams." text="A striped mat rots once you've laid yours. A red seam opens then, and an amber one a turn later. Whatever no longer connects to the stake drifts away.">
+      <Rule
+        title="Cover the seams."
+        text="A striped mat rots once you've laid yours. A red seam opens then, and an amber one a turn later. Whatever no longer connects to the stake drifts away."
+      >
         <Bundle x={4} y={27} width={35} color="#e6c764"/>
         <Bundle x={41} y={27} width={35} color="#e6c764"/>
         <Bundle x={20} y={38} width={40} color="#47201a"/>
@@ -30,13 +36,19 @@ pub view Help(on.close) {
         <circle cx="40" cy="12" r="6" fill="#f0402a" stroke="white"/>
         <path d="M40 8.5v4m0 1.5v1.5" stroke="white" stroke-width="1.6"/>
       </Rule>
-      <Rule title="Keep room." text="A house needs {house_width} columns, and a new family comes every other season. The game ends when {losses_allowed} families have found no room.">
+      <Rule
+        title="Keep room."
+        text="A house needs {house_width} columns, and a new family comes every other season. The game ends when {losses_allowed} families have found no room."
+      >
         <path d="M29 38v-14h22v14z" fill="#e9c874"/>
         <path d="M24 26l16-17l16 17z" fill="#c8994a"/>
         <path d="M37 38v-9h6v9z" fill="#e5397a"/>
         <Bundle x={22} y={38} width={36} color="#5fae3e"/>
       </Rule>
-      <Rule title="Last the seasons." text="A season is {turns_per_season} mats, and each year is harsher. Save all your ground from red seams {mends_for_long_mat} times, with nothing adrift between, to earn a long mat.">
+      <Rule
+        title="Last the seasons."
+        text="A season is {turns_per_season} mats, and each year is harsher. Save all your ground from red seams {mends_for_long_mat} times, with nothing adrift between, to earn a long mat."
+      >
         <Bundle x={18} y={16} width={44} color="#5fae3e"/>
         <Bundle x={4} y={31} width={72} color="#5fae3e"/>
       </Rule>

@@ -49,23 +49,19 @@ dd small { color: var(--mist); font-size: 0.8rem; font-weight: 500 }
 }
 
 .news p, .advice { padding: 0.35rem 1rem; border-radius: 1.1rem; background: var(--glass) }
-.news p { margin: 0; font-weight: 600; animation: announce 4s both }
+.news p { margin: 0; font-weight: 600; animation: announce 0.2s }
 .news .tone-good { background: #17743f }
 .news .tone-bad, .advice.tone-bad { background: #b32d1a }
 
 .advice { bottom: 1.1rem; width: fit-content; max-width: calc(100% - 1.5rem); margin: 0 auto }
 
-@keyframes announce {
-  0% { opacity: 0; scale: 0.85 }
-  5%, 85% { opacity: 1; scale: 1 }
-  100% { opacity: 0 }
-}
+@keyframes announce { from { opacity: 0; scale: 0.85 } }
 
 @media (max-width: 760px) and (orientation: portrait) {
   .figures { flex: 1; justify-content: space-between; gap: 0.3rem 0.9rem; padding-inline: 0.8rem }
   #season { flex-basis: 60% }
   dd { font-size: 1.05rem }
-  .news { top: 8.4rem; font-size: 0.85rem }
+  .news { top: 9.6rem; font-size: 0.85rem }
 }
 
 @media (max-height: 520px) {

@@ -53,8 +53,10 @@ pub view Commentary() {
   live advice = words.advice(play.game)
 
   <div class="news" role="status">
-    for place, remark in play.news key (play.game.turn, place) {
-      <p class="tone-{remark.tone.name}">{remark.text}</p>
+    if play.is_news_fresh {
+      for place, remark in play.news key (play.game.turn, place) {
+        <p class="tone-{remark.tone.name}">{remark.text}</p>
+      }
     }
   </div>
   if not play.game.is_over() {

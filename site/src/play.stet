@@ -18,6 +18,9 @@ pub var record_to_beat = 0
 
 pub live game = @round.game
 
+// News is timed by the game's clock, so that a pause doesn't use it up.
+pub live is_news_fresh = @round.since_press < 4.0
+
 // An address such as ?lake=42 deals the same mats every time.
 pub live linked_lake = Lake.of(router.query("lake")?.to_int() else 0)
 

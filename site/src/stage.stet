@@ -4,6 +4,7 @@ import ./picture/brush { Brush }
 import ./picture/layout { Layout }
 import ./picture/picture
 import ./play
+import ./words
 
 // A hidden tab gets no frames, so a longer gap than this counts as this long.
 const longest_frame = 0.1
@@ -13,7 +14,7 @@ pub view Stage() {
     id="lake"
     tabindex="-1"
     role="img"
-    aria-label="The island"
+    aria-label={words.description(play.game)}
     on.pointerdown={if event.button == 0 { play.lay_mat() }}
     on.mount={await animate(element)}
   ></canvas>

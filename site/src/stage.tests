@@ -5,6 +5,8 @@ import ./visits { playing }
 
 with test_tabs
 
+fn playing_large() -> BrowserTab { playing(width: 1040, height: 560) }
+
 fn color(tab: BrowserTab, edge: F64, y: F64) -> TestColor {
   tab.color_at(css("canvas"), 20.0 + 40.0 * edge, y)
 }
@@ -39,7 +41,7 @@ fn ruler(tab: BrowserTab) -> Text {
 }
 
 test "a press lays a green mat on the island" {
-  tab = playing()
+  tab = playing_large()
   wait(150ms)
   expect not is_fresh_reed(color(tab, 3.25, 337.0))
   tab.press("space")
@@ -48,7 +50,7 @@ test "a press lays a green mat on the island" {
 }
 
 test "a weak seam has a sign, which turns green while the mat would cover it" {
-  tab = playing()
+  tab = playing_large()
   wait(150ms)
   expect signs(tab) == [(10, "fraying"), (15, "parting")]
   wait(1600ms)
@@ -56,7 +58,7 @@ test "a weak seam has a sign, which turns green while the mat would cover it" {
 }
 
 test "the ruler shows the ground at risk, and that's the ground that goes" {
-  tab = playing()
+  tab = playing_large()
   wait(600ms)
   expect ruler(tab) == ".....ssssssssssRRRRR....."
   tab.press("space")
@@ -76,7 +78,7 @@ fn is_striped(tab: BrowserTab, column: Int) -> Bool {
 }
 
 test "the mat that's about to rot is striped for the whole turn, and then the next one is" {
-  tab = playing()
+  tab = playing_large()
   wait(150ms)
   expect [8, 16].map(column => is_striped(tab, column)) == [false, true]
   wait(1500ms)

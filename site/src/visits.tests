@@ -3,9 +3,11 @@ import test_tabs { BrowserTab, css, open_tab, wait }
 
 // Lake 1 deals mats that are 8, 6, 7, 6 and 7 columns wide. In the first year's calm seasons they
 // slide at 7 columns a second, from the left on the first turn and then from each side in turn.
-pub fn playing() -> BrowserTab {
+// A small window and few frames keep the tests quick, since there's no GPU to paint with.
+pub fn playing(width: Int = 520, height: Int = 320, frame_rate: Int = 30) -> BrowserTab {
   tab = open_tab("/?lake=1")
-  tab.resize(1040, 560)
+  tab.resize(width, height)
+  tab.set_frame_rate(frame_rate)
   tab.click("Start")
   tab
 }
@@ -16,7 +18,6 @@ pub fn mats_laid(tab: BrowserTab) -> Text? { tab.attribute(css("#season .pips"),
 
 // These land at columns 14, 6, 10, 10 and 6, and leave the island on columns 6 to 22.
 pub fn play_first_season(tab: BrowserTab) {
-  tab.set_frame_rate(30)
   for delay in [2020ms, 2500ms, 2080ms, 1940ms, 1510ms] {
     wait(delay)
     tab.click(css("canvas"))

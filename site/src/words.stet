@@ -54,6 +54,17 @@ fn island_news(outcome: Outcome, game: Game) -> Remark? {
   }
 }
 
+// The picture in words, for someone who can't see it. Columns are counted from 1 here.
+pub fn description(game: Game) -> Text {
+  ground = game.island.ground
+  if ground.width() == 0 { return "Open water, where the island was." }
+
+  houses = game.houses.size.with_noun("house", "houses")
+  seams = warnings.parting_seams(game.island).map(seam => "{seam}").join(", ")
+  warning = if seams.is_empty() { "" } else { " About to open after column {seams}." }
+  "An island on columns {ground.left + 1} to {ground.right}, with {houses}.{warning}"
+}
+
 // The most pressing thing to do with this turn's mat.
 pub fn advice(game: Game) -> Remark {
   island = game.island
@@ -82,7 +93,7 @@ pub fn advice(game: Game) -> Remark {
 
   Remark {
     text: match parting.size {
-      0 => "No seam opens this turn. Build outward, or cover an old one."
+      0 => "No seam opens this turn. Widen the island, or get ahead of the rot."
       1 => "Cover the red seam."
       else => "Cover the {parting.size} red seams, or as many as you can."
     },

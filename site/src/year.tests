@@ -1,0 +1,46 @@
+// Plays a whole year on the page, beside a copy of the game that says when to press.
+import test_tabs { BrowserTab, css, wait }
+import ./players
+import ./round { Round }
+import ./visits { figures, playing }
+
+with test_tabs
+
+fn lay_well(tab: BrowserTab, edit round: Round) {
+  place = players.best_place(round.game)
+  var frames = 0
+  while not round.is_sliding() or round.aim().left != place {
+    round.advance(0.1)
+    frames += 1
+  }
+
+  wait(100ms * frames)
+  tab.press("space")
+  _ = round.press()
+}
+
+test "a year of good play goes through every season, and houses two more families" {
+  set_time_limit(300s)
+  tab = playing(frame_rate: 10)
+  var round = Round(1, :lively), calendar = List<Text>(), news = List<Text>()
+  wait(100ms)
+  for _ in 0..4 {
+    for _ in 0..5 {
+      lay_well(tab, edit round)
+      news.append(tab.texts(css(".news p")))
+      expect figures(tab)[2].starts_with("{round.game.island.ground.width()} need")
+    }
+
+    shown = figures(tab)
+    calendar.push("{tab.texts(css("#season dt"))[0]}, {shown[0]}, {shown[1]} kept, {shown[3]} lost")
+  }
+
+  expect calendar == [
+    "Year 1, Dry season, 1 kept, 0 of 3 lost",
+    "Year 1, Winds, 2 kept, 0 of 3 lost",
+    "Year 1, Rains, 3 kept, 0 of 3 lost",
+    "Year 2, Harvest, 4 kept, 0 of 3 lost",
+  ]
+  expect figures(tab)[2].ends_with("need 18")
+  expect news.count(line => line == "A new family moves in!") == 2
+}
