@@ -41,6 +41,14 @@ canvas {
   pointer-events: none;
 }
 
+h2 { font-family: var(--font-heading) }
+
+dialog { background: var(--night) }
+
+button:not(.primary, .link, .icon) { border-color: rgb(255 255 255 / 0.25); background: #1a3c5a }
+.segmented { background: var(--glass) }
+.segmented button[aria-pressed="false"] { border-color: transparent; background: none; color: var(--mist) }
+
 canvas:focus { outline: none }
 
 .tools { display: flex; gap: 0.4rem; margin-inline-start: auto; pointer-events: auto }
@@ -48,5 +56,5 @@ canvas:focus { outline: none }
 .tools button:hover { background: var(--night) }
 
 @media (max-width: 760px) and (orientation: portrait) {
-  .tools { flex-direction: column }
+  .beside-figures { flex-direction: column }
 }

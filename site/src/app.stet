@@ -30,7 +30,7 @@ view Page() {
 }
 
 view Tools() {
-  <div class="tools">
+  <div class="tools" class.beside-figures={@is_in_game}>
     if @is_in_game {
       <button class="icon" aria-label="Pause" on.click={play.pause()}>
         <Icon name={icons.pause}/>

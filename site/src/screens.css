@@ -23,7 +23,7 @@ hgroup p {
   border-radius: 1.1rem;
   background: rgb(9 38 78 / 0.6);
   color: white;
-  font-size: clamp(0.85rem, 2.5vh, 1.15rem);
+  font-size: clamp(0.85rem, min(2.5vh, 4vw), 1.15rem);
 }
 
 .choices, .buttons { display: flex; flex-wrap: wrap; align-items: center; gap: 0.6rem }
@@ -45,12 +45,12 @@ hgroup p {
   width: fit-content;
   height: fit-content;
   max-width: calc(100% - 1.5rem);
-  max-height: calc(100% - 1.5rem);
+  max-height: calc(100% - 1rem);
   margin: auto;
   padding: 1.5rem;
   overflow: auto;
   border-radius: 1.2rem;
-  background: rgb(9 22 44 / 0.92);
+  background: var(--night);
   box-shadow: 0 1rem 3rem rgb(0 0 0 / 0.4);
   animation: surface 0.5s both;
 }
@@ -62,5 +62,9 @@ hgroup p {
 .summary .link { justify-self: start }
 .summary .notice { min-height: 1.3rem; font-size: 0.85rem; user-select: text; -webkit-user-select: text }
 .summary .buttons { margin-top: 0.6rem }
+
+@media (max-width: 640px) {
+  .ending { top: 3.2rem; max-height: calc(100% - 4rem); gap: 0.4rem; padding: 1.2rem }
+}
 
 @keyframes surface { from { opacity: 0; translate: 0 1rem } }

@@ -26,7 +26,7 @@ pub view Tapestry(rows: [Row]) {
       }
     </svg>
     <figcaption>
-      "Your island, woven upward a turn at a time. Red is ground that was lost."
+      "Your island, woven upward a turn at a time. Pale is the mat you laid, and red is ground that was lost."
     </figcaption>
   </figure>
 }

@@ -93,7 +93,7 @@ pub fn advice(game: Game) -> Remark {
 
   Remark {
     text: match parting.size {
-      0 => "No seam opens this turn. Widen the island, or get ahead of the rot."
+      0 => "No seam opens this turn, so get ahead of the rot."
       1 => "Cover the red seam."
       else => "Cover the {parting.size} red seams, or as many as you can."
     },

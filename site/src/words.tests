@@ -11,8 +11,7 @@ fn said_after(lefts: [Int]) -> (List<Text>, Text) {
 
 test "a mend, a quiet turn and a miss are each told as they were" {
   expect said_after([14]) == (["Mended!"], "Cover the red seam.")
-  expect said_after([14, 6]).1
-    == "No seam opens this turn. Widen the island, or get ahead of the rot."
+  expect said_after([14, 6]).1 == "No seam opens this turn, so get ahead of the rot."
   expect said_after([14, 6, 10, 10, 4]).0.first() == "Mended! You've earned a long mat."
   expect said_after([14, 6, 9]).0.is_empty()
   expect said_after([11, 9, 0]).0.is_empty()

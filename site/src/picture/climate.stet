@@ -7,6 +7,7 @@ import ./curves { ease, mix }
 // `sun`, `cloud`, `wind` and `rain` are each from 0 to 1.
 pub data Climate {
   zenith: Color,
+  sky: Color,
   horizon: Color,
   hills: Color,
   water: Color,
@@ -18,6 +19,7 @@ pub data Climate {
 
 const harvest = Climate {
   zenith: hex(0x2a76c9),
+  sky: hex(0x7dbbe8),
   horizon: hex(0xd9eff2),
   hills: hex(0x6f9a78),
   water: hex(0x2389ad),
@@ -27,6 +29,7 @@ const harvest = Climate {
 
 const dry = Climate {
   zenith: hex(0x1c4fa8),
+  sky: hex(0x7fb4e6),
   horizon: hex(0xffdfae),
   hills: hex(0xb48d5e),
   water: hex(0x1f76ad),
@@ -35,6 +38,7 @@ const dry = Climate {
 
 const winds = Climate {
   zenith: hex(0x4a63a8),
+  sky: hex(0xa9a4d4),
   horizon: hex(0xf6cdbb),
   hills: hex(0x96807c),
   water: hex(0x2f7f98),
@@ -45,6 +49,7 @@ const winds = Climate {
 
 const rains = Climate {
   zenith: hex(0x303e54),
+  sky: hex(0x66788a),
   horizon: hex(0xa3b4b8),
   hills: hex(0x4d7561),
   water: hex(0x2f6874),
@@ -55,6 +60,7 @@ const rains = Climate {
 
 const dusk = Climate {
   zenith: hex(0x22224f),
+  sky: hex(0x8a4f86),
   horizon: hex(0xf2936a),
   hills: hex(0x594569),
   water: hex(0x3d4a7a),
@@ -80,6 +86,7 @@ fn settled_climate(game: Game) -> Climate {
 fn Climate.toward(self, other: Climate, share: F64) -> Climate {
   Climate {
     zenith: @zenith.toward(other.zenith, share),
+    sky: @sky.toward(other.sky, share),
     horizon: @horizon.toward(other.horizon, share),
     hills: @hills.toward(other.hills, share),
     water: @water.toward(other.water, share),

@@ -7,7 +7,7 @@ pub fn Layout.new(width: F64, height: F64) -> Layout {
   column = min(width / (F64(columns) + 1.0), height / 14.0)
 
   // A tall, narrow window has room for thicker layers than its columns would suggest.
-  layer = min(column * 1.3, height / 27.0)
+  layer = min(column * 0.95, height / 27.0)
   Layout { width, height, column, layer, waterline: height * 0.61 }
 }
 
@@ -17,7 +17,7 @@ pub fn Layout.x(self, edge: F64) -> F64 { @width / 2.0 + (edge - F64(columns) / 
 pub fn Layout.y(self, depth: F64) -> F64 { @waterline + depth * @layer }
 
 // The depth at which the next mat slides, which clears the roofs on any likely stack.
-pub fn Layout.rail(self) -> F64 { -4.0 - 2.6 * @column / @layer }
+pub fn Layout.rail(self) -> F64 { -4.0 - 2.6 * max(@column, @unit()) / @layer }
 
 // The size of scenery, which a narrow window crops rather than shrinks.
 pub fn Layout.unit(self) -> F64 { min(@height / 14.0, @width / 12.0) }

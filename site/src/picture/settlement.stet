@@ -45,10 +45,10 @@ pub fn paint_stake(brush: Brush) {
   x = layout.x(F64(anchor) + 0.5)
   top = layout.y(layout.rail() + 1.0)
   foot = water.bed_at(brush, x)
-  brush.line([(x, top), (x, layout.y(-2.0))], "#5d3f24", layout.column * 0.08)
-  brush.line([(x, layout.y(-2.0)), (x, foot)], "#4a3320", max(layout.column * 0.22, 5.0))
+  brush.line([(x, top), (x, layout.waterline)], "#5d3f24", layout.column * 0.08)
+  brush.line([(x, layout.waterline), (x, foot)], "#4a3320", max(layout.column * 0.22, 5.0))
   brush.line(
-    [(x - 1.0, layout.y(-2.0)), (x - 1.0, foot)],
+    [(x - 1.0, layout.waterline), (x - 1.0, foot)],
     "#8a6a45",
     max(layout.column * 0.06, 1.0),
   )

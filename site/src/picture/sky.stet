@@ -8,7 +8,9 @@ import ./curves { mix, ramp, scatter }
 pub fn paint(brush: Brush, climate: Climate) {
   layout = brush.layout
   horizon = layout.waterline - layout.unit() * 0.95
-  brush.band(0.0, horizon + 1.0, climate.zenith.css(), climate.horizon.css())
+  middle = (horizon * 0.55).round()
+  brush.band(0.0, middle + 1.0, climate.zenith.css(), climate.sky.css())
+  brush.band(middle, horizon + 1.0, climate.sky.css(), climate.horizon.css())
   paint_sun(brush, climate)
   paint_clouds(brush, climate)
   brush.at(layout.width / 2.0, horizon, layout.unit(), () => {
@@ -54,7 +56,7 @@ fn paint_clouds(brush: Brush, climate: Climate) {
 
 // The Cordillera Real, with each peak's shaded side and its snow.
 fn paint_peaks(brush: Brush, climate: Climate, reach: F64) {
-  rock = climate.horizon.toward(climate.zenith, 0.36)
+  rock = climate.sky.toward(climate.zenith, 0.3).toward(climate.horizon, 0.3)
   count = (reach / 1.9).to_int_clamped(1, 40) + 1
   for peak in -count..=count {
     x = F64(peak) * 1.9 + scatter(peak, 4)

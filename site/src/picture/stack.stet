@@ -8,7 +8,7 @@ import ./curves { ease }
 const draft = 0.6
 
 // How far to each side of a mat's end the mats above it bend.
-const bend = 0.55
+const bend = 0.42
 
 // A mat as it's drawn. `decay` runs from 0 to 1, and `bulk` is how much of a layer it takes up.
 // `lift` is 1 for a mat that has just been let go, and 0 for one that has landed.
