@@ -1,4 +1,4 @@
-import test_tabs { css, open_tab, role, wait }
+import test_tabs { css, open_blank_tab, open_tab, role, wait }
 import ./visits { figures, lose, mats_laid, play_first_season, playing }
 
 with test_tabs
@@ -143,4 +143,33 @@ test "closing the help on the title screen doesn't start a game" {
   tab.click("How to play")
   tab.press("escape")
   expect tab.is_visible("Start") and not tab.is_visible("Got it")
+}
+
+test "a late Space doesn't skip the summary, but a considered one plays again" {
+  set_time_limit(120s)
+  tab = playing()
+  lose(tab)
+  tab.press("space")
+  expect tab.is_visible("Play again")
+  wait(1s)
+  tab.press("space")
+  expect mats_laid(tab) == "0 of 5 mats laid this season"
+}
+
+test "on a phone the figures fit beside the buttons, and a tap lays one mat" {
+  tab = open_blank_tab()
+  tab.add_touch_screen()
+  tab.resize(360, 640)
+  tab.visit("/")
+  tab.tap("Start")
+  expect not tab.overflows_horizontally(css(".top"))
+  expect not tab.bounding_box(css(".figures")).overlaps(tab.bounding_box(css(".tools")))
+  expect mats_laid(tab) == "0 of 5 mats laid this season"
+  tab.tap(css("canvas"))
+  expect mats_laid(tab) == "1 of 5 mats laid this season"
+}
+
+test "random clicks and keys break nothing" {
+  set_time_limit(120s)
+  playing(frame_rate: 5).run_random_steps(60)
 }

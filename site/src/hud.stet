@@ -25,7 +25,7 @@ pub view Figures(game: Game) {
     </div>
     <div id="lost" class.short={game.families_lost >= losses_allowed - 1}>
       <dt>"Families lost"</dt>
-      <dd>"{game.families_lost} " <small>"of {losses_allowed}"</small></dd>
+      <dd>"{min(game.families_lost, losses_allowed)} " <small>"of {losses_allowed}"</small></dd>
     </div>
     <div id="mends">
       <dt>"Long mat"</dt>

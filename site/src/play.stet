@@ -21,6 +21,9 @@ pub live game = @round.game
 // News is timed by the game's clock, so that a pause doesn't use it up.
 pub live is_news_fresh = @round.since_press < 4.0
 
+// Someone who's still pressing Space as the game ends shouldn't skip its summary by accident.
+pub live has_ending_sunk_in = @round.since_press > 3.0
+
 // An address such as ?lake=42 deals the same mats every time.
 pub live linked_lake = Lake.of(router.query("lake")?.to_int() else 0)
 

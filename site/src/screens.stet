@@ -62,7 +62,9 @@ pub view Ending(game: Game) {
         <Best/>
       }
       <div class="buttons">
-        <button class="primary" autofocus on.click={play.start(@pace)}>"Play again"</button>
+        <button class="primary" autofocus={play.has_ending_sunk_in} on.click={play.start(@pace)}>
+          "Play again"
+        </button>
         <button on.click={play.show_title()}>"Change pace"</button>
       </div>
       <Challenge game={game}/>

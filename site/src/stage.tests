@@ -87,3 +87,21 @@ test "the mat that's about to rot is striped for the whole turn, and then the ne
   wait(800ms)
   expect [8, 16].map(column => is_striped(tab, column)) == [true, false]
 }
+
+fn waves(tab: BrowserTab) -> List<TestColor> {
+  List.filled_by(12, step => color(tab, 22.0 + F64(step) / 4.0, 342.0))
+}
+
+test "with reduced motion the scenery stands still, and the mat still slides" {
+  tab = playing_large()
+  tab.set_reduced_motion(true)
+  wait(200ms)
+  still = waves(tab)
+  expect not is_fresh_reed(color(tab, 12.25, 155.0))
+  wait(1s)
+  expect waves(tab) == still
+  expect is_fresh_reed(color(tab, 12.25, 155.0))
+  tab.set_reduced_motion(false)
+  wait(100ms)
+  expect waves(tab) != still
+}
