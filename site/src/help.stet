@@ -1,10 +1,10 @@
 // How to play, with a small picture for each rule.
 import widgets/dialog
 import widgets/shortcuts
-import ./game { losses_allowed, mends_for_long_mat }
+import ./rules/game { losses_allowed, mends_for_long_mat }
 import ./keys
-import ./seasons { turns_per_season }
-import ./village { house_width }
+import ./rules/seasons { turns_per_season }
+import ./rules/village { house_width }
 
 pub view Help(on.close) {
   <dialog.Dialog class="help" aria-label="How to play" on.close={on.close()}>

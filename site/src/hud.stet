@@ -1,8 +1,8 @@
 // The figures along the top, and the lines of news and advice.
 import icons { Icon }
-import ./game { Game, losses_allowed, mends_for_long_mat }
+import ./rules/game { Game, losses_allowed, mends_for_long_mat }
 import ./play
-import ./seasons { Season, turns_per_season }
+import ./rules/seasons { Season, turns_per_season }
 import ./words
 
 pub view Figures(game: Game) {

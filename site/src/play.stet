@@ -1,9 +1,9 @@
 // The game that's on the page, and what the player can do to it.
 import router
-import ./game { Lake, last_lake }
+import ./rules/game { Lake, last_lake }
 import ./records
-import ./round { Round }
-import ./slide { Pace }
+import ./rules/round { Round }
+import ./rules/slide { Pace }
 import ./sound
 import ./words { Remark }
 

@@ -1,7 +1,7 @@
 // The most seasons that the player has lasted at each pace, which the browser keeps.
 import json { Json }
 import storage
-import ./slide { Pace }
+import ./rules/slide { Pace }
 
 data Records { gentle: Size = 0, lively: Size = 0 }
 Records is Json

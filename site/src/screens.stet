@@ -1,10 +1,10 @@
 // What's shown over the lake before a game, while it's paused, and after it.
 import browser
 import widgets/dialog
-import ./game { Game }
+import ./rules/game { Game }
 import ./play
 import ./records
-import ./slide { Pace }
+import ./rules/slide { Pace }
 import ./tapestry { Tapestry }
 
 var pace = Pace.lively

@@ -2,8 +2,8 @@
 import browser
 import random
 import storage
-import ./game { Game, Outcome }
-import ./seasons
+import ./rules/game { Game, Outcome }
+import ./rules/seasons
 
 // A pentatonic scale on A, in hertz.
 const scale = [220.0, 261.63, 293.66, 329.63, 392.0, 440.0, 523.25, 587.33, 659.25, 783.99, 880.0]

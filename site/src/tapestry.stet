@@ -1,7 +1,7 @@
 // A whole game as a strip of weaving, with a row for each turn and the first at the bottom.
-import ./mat { Span, columns }
-import ./round { Row }
-import ./seasons
+import ./rules/mat { Span, columns }
+import ./rules/round { Row }
+import ./rules/seasons
 
 // A short game isn't stretched to fill the loom.
 const fewest_rows = 20

@@ -1,8 +1,8 @@
 // What the page says about a game.
-import ./game { Game, Outcome, losses_allowed }
-import ./mat { anchor }
-import ./seasons { Season }
-import ./warnings
+import ./rules/game { Game, Outcome, losses_allowed }
+import ./rules/mat { anchor }
+import ./rules/seasons { Season }
+import ./rules/warnings
 
 pub type Tone = plain | good | bad
 

@@ -1,7 +1,7 @@
 // Plays a whole year on the page, beside a copy of the game that says when to press.
 import test_tabs { BrowserTab, css, wait }
-import ./players
-import ./round { Round }
+import ./rules/players
+import ./rules/round { Round }
 import ./visits { figures, playing }
 
 with test_tabs

@@ -1,6 +1,6 @@
 // How each season looks. One fades into the next, and a game ends at dusk.
-import ../game { Game }
-import ../round { Round }
+import ../rules/game { Game }
+import ../rules/round { Round }
 import ./color { Color, hex }
 import ./curves { ease, mix }
 

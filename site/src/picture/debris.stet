@@ -1,6 +1,6 @@
 // The chaff that flies up as a mat lands, and the crumbs and bubbles that a rotting one leaves.
-import ../mat { Span }
-import ../round { Played }
+import ../rules/mat { Span }
+import ../rules/round { Played }
 import ./brush { Brush }
 import ./curves { mix, ramp, scatter }
 import ./motion { lands_at }

@@ -1,9 +1,9 @@
 // What the player aims by: where the mat would land, the weak seams, and the ground at risk.
 import browser
-import ../island { Island }
-import ../mat { Span, columns }
-import ../round { Round }
-import ../warnings
+import ../rules/island { Island }
+import ../rules/mat { Span, columns }
+import ../rules/round { Round }
+import ../rules/warnings
 import ./brush { Brush }
 import ./stack { Ribbon }
 

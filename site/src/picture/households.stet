@@ -1,7 +1,7 @@
 // Where each house is at each moment of a turn: standing, being carried, going up or leaving.
 import math { pi }
-import ../round { Played, Round }
-import ../village { House, house_width }
+import ../rules/round { Played, Round }
+import ../rules/village { House, house_width }
 import ./curves { ease, mix }
 import ./motion { lands_at, rotted_at }
 

@@ -1,5 +1,5 @@
 // Where the lake's columns and layers fall in a window. All lengths here are in CSS pixels.
-import ../mat { columns }
+import ../rules/mat { columns }
 
 pub data Layout { width: F64, height: F64, column: F64, layer: F64, waterline: F64 }
 

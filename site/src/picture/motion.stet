@@ -1,7 +1,7 @@
 // Where the mats are at each moment of a turn. The rules have already settled the turn, so this
 // only works out how far along it looks, from the time since the press.
-import ../mat { Mat, anchor }
-import ../round { Played, Round }
+import ../rules/mat { Mat, anchor }
+import ../rules/round { Played, Round }
 import ./curves { ease, mix, ramp }
 import ./stack { Ribbon, ribbon_of }
 

@@ -1,6 +1,6 @@
 // Paints one frame, from the back to the front.
 import browser
-import ../round { Round }
+import ../rules/round { Round }
 import ./brush { Brush }
 import ./climate { climate_of }
 import ./curves { ease, mix }

@@ -1,8 +1,8 @@
 // Paints what people have put on the lake: the houses, the mooring stake and the boats.
 import browser
-import ../mat { anchor }
-import ../round { Round }
-import ../seasons { turns_left, turns_per_season }
+import ../rules/mat { anchor }
+import ../rules/round { Round }
+import ../rules/seasons { turns_left, turns_per_season }
 import ./brush { Brush }
 import ./curves { ease, mix }
 import ./figures

@@ -1,7 +1,7 @@
 // The shape of a floating stack. Each mat drapes over the older ones, and the stack sinks where
 // it's thick. Lengths are in columns across, and in layers down from the waterline.
-import ../island { Island, lifespan }
-import ../mat { Mat }
+import ../rules/island { Island, lifespan }
+import ../rules/mat { Mat }
 import ./curves { ease }
 
 // This much of the stack's thickness is under water.

@@ -1,4 +1,4 @@
-import ../mat { columns }
+import ../rules/mat { columns }
 
 fn ribbon(left: F64, right: F64) -> Ribbon { Ribbon { seed: 0, left, right } }
 

@@ -60,21 +60,20 @@ pub fn Island.lay(edit self, span: Span, wear: Wear) -> Change {
   rotted = @mats.filter(mat => @is_marked(mat))
   sound = @unmarked() + [laid]
   ground = anchored_span(sound)
+  held = sound.filter(mat => ground.overlaps(mat.span))
+  drifted = sound.filter(mat => not ground.overlaps(mat.span))
+
   proof filter_splits(@mats, mat => @is_marked(mat))
   proof filter_splits(sound, mat => ground.overlaps(mat.span))
   proof filter_keeps_order(@mats, mat => not @is_marked(mat))
   proof filter_keeps_order(sound, mat => ground.overlaps(mat.span))
+  proof binding.span_outlasts_the_drift(sound, ground, held)
   prove every mat in sound { ground.overlaps(mat.span) == is_anchored(sound, mat) } by {
     binding.span_holds_just_the_anchored(sound, ground, mat)
   }
 
-  self = Island {
-    mats: sound.filter(mat => ground.overlaps(mat.span)),
-    ground,
-    clock: @clock + wear,
-  }
-
-  Change { laid, rotted, drifted: sound.filter(mat => not ground.overlaps(mat.span)) }
+  self = Island { mats: held, ground, clock: @clock + wear }
+  Change { laid, rotted, drifted }
 }
 
 spec fn is_in_order(mats: [Mat]) -> Bool {

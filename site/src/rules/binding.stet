@@ -90,3 +90,11 @@ proof fn no_chain_from_outside(mats: [Mat], span: Span, mat: Mat, links: Size) {
     if not span.overlaps(other.span) { no_chain_from_outside(mats, span, other, links - 1) }
   }
 }
+
+// Taking away the mats outside the anchored span changes nothing inside it.
+pub proof fn span_outlasts_the_drift(mats: [Mat], span: Span, held: [Mat]) {
+  require is_anchored_span(mats, span)
+  require every mat in held { mats.has(mat) }
+  require every mat in mats { held.has(mat) or not span.overlaps(mat.span) }
+  claim is_anchored_span(held, span)
+}
