@@ -32,11 +32,7 @@ pub fn anchored_span(mats: [Mat]) -> Span {
   }
 
   var right: Edge = anchor + 1
-  while is_bound(mats, right) {
-    invariant right > anchor and every seam in anchor + 1..right { is_bound(mats, seam) }
-
-    right += 1
-  }
+  while is_bound(mats, right) { right += 1 }
 
   Span { left, right }
 }

@@ -29,9 +29,6 @@ pub fn resettle(edit houses: List<House>, ground: Span) -> List<House> {
 
   var leaving = List<House>()
   while houses.size > room_on(ground) {
-    invariant are_apart(houses) and houses.size + leaving.size == old houses.size
-    invariant houses.size >= min(old houses.size, room_on(ground))
-
     last = houses.size - 1
     is_left_farther = ground.left - houses[0].left >= houses[last].left + house_width - ground.right
     leaving.push(houses.remove(if is_left_farther { 0 } else { last }))

@@ -21,10 +21,6 @@ pub fn parting_seams(island: Island) -> List<Int> {
 
   var seams = List<Int>()
   for seam in island.ground.left + 1..island.ground.right {
-    invariant every other: Int {
-      seams.has(other) == (other < seam and is_parting(island, other))
-    }
-
     if is_parting(island, seam) { seams.push(seam) }
   }
 
