@@ -1,5 +1,6 @@
 // A whole game: the island, its village and the calendar, one turn at a time.
 import random
+import ./binding { is_anchored }
 import ./island { Change, Island, Wear }
 import ./mat { Span, columns }
 import ./seasons { Season }
@@ -99,8 +100,14 @@ pub fn Game.play(edit self, left: Int) -> Outcome {
   claim result.change.laid.span.width() == old @mat_width()
   claim result.change.rotted == (old @island).mats.filter(mat => (old @island).is_marked(mat))
 
+  // A turn does nothing to the mats but what `Island.lay` does.
+  spec surviving = (old @island).unmarked() + [result.change.laid]
+  claim @island.mats == surviving.filter(mat => is_anchored(surviving, mat))
+
   // No family is lost while there's room for one more house.
-  claim if @families_lost > old @families_lost { @houses.size == village.room_on(@island.ground) }
+  claim if @families_lost > old @families_lost {
+    @island.ground.width() < (@houses.size + 1) * house_width
+  }
 
   is_arrival_due = @expects_family() and seasons.turns_left(@turn) == 1
   was_parting = not warnings.parting_seams(@island).is_empty()
