@@ -20,6 +20,7 @@ test "beating the record is announced, and the friend's link has the score and t
 
   // Mats laid at the lake's edges hold for two more seasons, and the fourth ends on its first turn.
   lose(tab)
+  expect tab.is_visible("The island slipped its stake.")
   expect tab.is_visible("You laid 16 mats on lake 1.")
   expect tab.texts(css(".summary h2")) == ["3 seasons afloat"]
   expect tab.texts(css(".best")) == ["That's a new record!"]
@@ -39,6 +40,13 @@ test "a worse game leaves the record alone" {
   expect tab.texts(css(".best")) == ["Your best at this pace is 4 seasons."]
 }
 
+test "a game that only equals the record isn't a new one" {
+  set_time_limit(120s)
+  tab = playing()
+  lose(tab)
+  expect tab.is_visible("0 seasons afloat") and not tab.is_visible("That's a new record!")
+}
+
 fn thread(tab: BrowserTab, turn: Int, kind: Str) -> List<Text?> {
   ["x", "width", "y"].map(name => tab.attribute(css("figure g:nth-child({turn}) .{kind}"), name))
 }
@@ -47,6 +55,7 @@ test "the tapestry has a row for each turn, from the bottom up" {
   set_time_limit(120s)
   tab = playing()
   lose(tab)
+  expect tab.is_visible("Too many families found no room.")
   expect tab.count(css("figure g")) == 5
   expect thread(tab, 1, "lost") == ["5", "15", "19"]
   expect thread(tab, 1, "ground") == ["0", "15", "19"]

@@ -55,6 +55,10 @@ test "a weak seam has a sign, which turns green while the mat would cover it" {
   expect signs(tab) == [(10, "fraying"), (15, "parting")]
   wait(1600ms)
   expect signs(tab) == [(10, "fraying"), (15, "covered")]
+
+  // Now the mat's end is on the seam, and doesn't cross it.
+  wait(410ms)
+  expect signs(tab) == [(10, "fraying"), (15, "parting")]
 }
 
 test "the ruler shows the ground at risk, and that's the ground that goes" {
@@ -104,4 +108,48 @@ test "with reduced motion the scenery stands still, and the mat still slides" {
   tab.set_reduced_motion(false)
   wait(100ms)
   expect waves(tab) != still
+}
+
+fn sky(tab: BrowserTab) -> List<Int> {
+  List.filled_by(25, column => color(tab, F64(column) + 0.3, 200.0).r)
+}
+
+test "the beam lights just the columns that the mat would land on" {
+  tab = playing_large()
+  tab.set_reduced_motion(true)
+  wait(300ms)
+  early = sky(tab)
+  wait(1450ms)
+  late = sky(tab)
+  lit = List.filled_by(25, column => {
+    if early[column] > late[column] {
+      "e"
+    } else if late[column] > early[column] {
+      "l"
+    } else {
+      "."
+    }
+  })
+
+  expect lit.join("") == "..eeeeeeee..llllllll....."
+}
+
+// Whether the third family's turquoise curtain hangs in a house that starts at this column.
+fn has_third_house(tab: BrowserTab, left: Int) -> Bool {
+  for y in 260..320 by 4 {
+    if color(tab, F64(left) + 1.1, F64(y)) is TestColor { r: 25, g: 181, b: 165, .. } {
+      return true
+    }
+  }
+
+  false
+}
+
+test "a house is drawn on its columns, and moves in when they drift away" {
+  tab = playing_large()
+  wait(1s)
+  expect has_third_house(tab, 16) and not has_third_house(tab, 12)
+  tab.press("space")
+  wait(1800ms)
+  expect has_third_house(tab, 12) and not has_third_house(tab, 16)
 }

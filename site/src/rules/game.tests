@@ -38,6 +38,11 @@ test "a family that finds no room is turned away, and counts as lost" {
   expect game.houses.size == 3 and game.families_lost == 1
 }
 
+test "a season's first marks come from its own weather" {
+  expect played([14, 6, 10, 10]).island.clock == 140
+  expect played([14, 6, 10, 10, 6]).island.clock == 148
+}
+
 test "three mends earn one long mat" {
   var game = Game(1)
   while not game.has_long_mat() { _ = game.play(players.best_place(game)) }
