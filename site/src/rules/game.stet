@@ -103,11 +103,25 @@ pub fn Game.play(edit self, left: Int) -> Outcome {
   // A turn does nothing to the mats but what `Island.lay` does.
   spec surviving = (old @island).unmarked() + [result.change.laid]
   claim @island.mats == surviving.filter(mat => is_anchored(surviving, mat))
+  claim result.change.drifted == surviving.filter(mat => not is_anchored(surviving, mat))
+  claim result.change.laid.laid_at == old @island.clock
+  claim @island.clock == old @island.clock + old @wear()
+
+  // Ground is lost if, and only if, the mat misses a red seam, and never ground that was called
+  // safe.
+  spec is_heeded = warnings.heeds(result.change.laid.span, old @island)
+  claim @island.ground.contains(old @island.ground) == is_heeded
+  claim every column in 0..columns {
+    if warnings.safe_ground(old @island).covers(column) { @island.ground.covers(column) }
+  }
 
   // No family is lost while there's room for one more house.
   claim if @families_lost > old @families_lost {
     @island.ground.width() < (@houses.size + 1) * house_width
   }
+
+  // A game that isn't over has a house, so its island has seams to warn of.
+  prove @houses[0].left + house_width <= @island.ground.right
 
   is_arrival_due = @expects_family() and seasons.turns_left(@turn) == 1
   was_parting = not warnings.parting_seams(@island).is_empty()
@@ -115,7 +129,12 @@ pub fn Game.play(edit self, left: Int) -> Outcome {
   span = Span { left, right: left + @mat_width() }
   mends = if @has_long_mat() { 0 } else { @mends }
 
+  spec before = @island
   change = @island.lay(span, @wear())
+  spec sound = before.unmarked() + [change.laid]
+  proof warnings.heeding_saves_the_ground(before, change.laid, sound, @island.ground)
+  proof warnings.safe_ground_is_safe(before, change.laid, sound, @island.ground)
+
   is_mend = was_parting and @island.ground.contains(ground_before)
   @mends = if not change.drifted.is_empty() { 0 } else if is_mend { mends + 1 } else { mends }
   @turn += 1

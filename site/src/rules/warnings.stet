@@ -1,7 +1,7 @@
 // What the player is told about each seam, before they lay a mat.
 import ./binding { anchored_span, is_anchored_span, is_bound }
 import ./island { Island, Wear, lifespan }
-import ./mat { Mat, Span, anchor }
+import ./mat { Mat, Span, anchor, columns }
 
 // A parting seam opens at the end of this turn, and a fraying one at the end of the next.
 pub type Hold = sound | fraying | parting
@@ -32,26 +32,44 @@ pub fn is_parting(island: Island, seam: Int) -> Bool {
 }
 
 // The ground that will still be there after this turn, wherever the mat is laid.
-pub fn safe_ground(island: Island) -> Span { anchored_span(island.unmarked()) }
+pub fn safe_ground(island: Island) -> Span {
+  // Ground is only called at risk if it lies beyond a parting seam, or the stake is about to be
+  // bare.
+  spec is_stake_held = any mat in island.unmarked() { mat.span.covers(anchor) }
+  claim every column in 0..columns {
+    result.covers(column)
+      == (is_stake_held
+        and island.ground.covers(column)
+        and every seam in min(column, anchor) + 1..=max(column, anchor) {
+          not is_parting(island, seam)
+        })
+  }
 
-// These are the facts that `Island.lay` claims about the ground that it leaves.
+  anchored_span(island.unmarked())
+}
+
+// Whether a mat on these columns crosses every parting seam.
+pub spec fn heeds(span: Span, island: Island) -> Bool {
+  every seam in 0..=columns { not is_parting(island, seam) or span.crosses(seam) }
+}
+
+// `Game.play` proves this of the turn that it makes, in order to use the lemmas below.
 spec fn is_turn(island: Island, laid: Mat, surviving: [Mat], after: Span) -> Bool {
   surviving == island.unmarked() + [laid] and is_anchored_span(surviving, after)
 }
 
-// No loss comes without a warning: a mat that crosses every parting seam saves all of the ground.
 pub proof fn heeding_saves_the_ground(island: Island, laid: Mat, surviving: [Mat], after: Span) {
   require is_turn(island, laid, surviving, after) and island.ground.width() > 1
-  require every seam: Int { not is_parting(island, seam) or laid.span.crosses(seam) }
-  claim after.contains(island.ground)
+  claim after.contains(island.ground) == heeds(laid.span, island)
 
+  if not heeds(laid.span, island) { return }
   prove every seam in island.ground.left + 1..island.ground.right { is_bound(surviving, seam) }
   prove is_bound(surviving, anchor) or is_bound(surviving, anchor + 1)
 }
 
 pub proof fn safe_ground_is_safe(island: Island, laid: Mat, surviving: [Mat], after: Span) {
-  require is_turn(island, laid, surviving, after) and safe_ground(island).width() > 0
-  claim after.contains(safe_ground(island))
+  require is_turn(island, laid, surviving, after)
+  claim safe_ground(island).width() == 0 or after.contains(safe_ground(island))
 
   safe = safe_ground(island)
   prove every seam in safe.left + 1..safe.right { is_bound(surviving, seam) }
