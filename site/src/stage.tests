@@ -1,7 +1,9 @@
 // These read the canvas back. In a window of this size a column is 40 pixels wide, the first one
 // starts at 20, a layer is about 21 high, and the waterline is at 342.
 import test_tabs { BrowserTab, TestColor, css, wait }
-import ./visits { playing }
+import ./rules/round { Round }
+import ./rules/warnings
+import ./visits { lay_at, playing, wait_until }
 
 with test_tabs
 
@@ -23,6 +25,7 @@ fn signs(tab: BrowserTab) -> List<(Int, Text)> {
       TestColor { r: 240, g: 64, b: 42, .. } => found.push((seam, "parting"))
       TestColor { r: 18, g: 161, b: 80, .. } => found.push((seam, "covered"))
       TestColor { r: 255, g: 197, b: 61, .. } => found.push((seam, "fraying"))
+      TestColor { r: 139, g: 224, b: 138, .. } => found.push((seam, "fraying, covered"))
       else => continue
     }
   }
@@ -152,4 +155,64 @@ test "a house is drawn on its columns, and moves in when they drift away" {
   tab.press("space")
   wait(1800ms)
   expect has_third_house(tab, 12) and not has_third_house(tab, 16)
+}
+
+// The signs that the rules call for.
+fn signs_due(round: Round) -> List<(Int, Text)> {
+  ground = round.game.island.ground
+  aim = round.aim()
+  var due = List<(Int, Text)>()
+  for seam in ground.left + 1..ground.right {
+    is_covered = aim.left < seam < aim.right
+    match round.game.hold_of(seam) {
+      :parting => due.push((seam, if is_covered { "covered" } else { "parting" }))
+      :fraying => due.push((seam, if is_covered { "fraying, covered" } else { "fraying" }))
+      :sound => continue
+    }
+  }
+
+  due
+}
+
+fn ruler_due(round: Round) -> Text {
+  island = round.game.island
+  safe = warnings.safe_ground(island)
+  bars = List.filled_by(25, column => {
+    if safe.covers(column) { "s" } else if island.ground.covers(column) { "R" } else { "." }
+  })
+
+  bars.join("")
+}
+
+// Whether any sign would be different in a turn with this much wear.
+fn would_differ(round: Round, wear: Int) -> Bool {
+  game = round.game
+  List
+    .filled_by(26, seam => warnings.hold_of(game.island, seam, wear) != game.hold_of(seam))
+    .has(true)
+}
+
+// The best player covers seams before they fray, so these places on lake 1 were found by a search.
+const long_game = [
+  13, 5, 0, 0, 0, 0, 0, 0, 5, 13, 10, 12, 6, 0, 0, 0, 0, 1, 1, 10, 15, 5, 0, 0, 0, 0, 21, 7, 10, 14,
+]
+
+test "through changes of season and into a second year, the page warns just as the rules do" {
+  set_time_limit(300s)
+  tab = playing(frame_rate: 10)
+  var round = Round(1, :lively), telling_turns = List<Int>()
+  wait(100ms)
+  for turn, place in long_game {
+    // The window is only large for the one frame that's read, which keeps the test quick.
+    wait_until(edit round, it => it.seconds_sliding() > 0.0)
+    tab.resize(1040, 560)
+    wait_until(edit round, it => it.seconds_sliding() > 0.1)
+    expect (turn, signs(tab), ruler(tab)) == (turn, signs_due(round), ruler_due(round))
+    if would_differ(round, round.game.season().wear) { telling_turns.push(turn) }
+    tab.resize(520, 320)
+    lay_at(tab, edit round, place)
+  }
+
+  // On these turns the signs depend on the coming season's wear, or on the year's.
+  expect telling_turns == [9, 28, 29]
 }

@@ -1,5 +1,6 @@
 // Steps that the page tests share.
 import test_tabs { BrowserTab, css, open_tab, wait }
+import ./rules/round { Round }
 
 // Lake 1 deals mats that are 8, 6, 7, 6 and 7 columns wide. In the first year's calm seasons they
 // slide at 7 columns a second, from the left on the first turn and then from each side in turn.
@@ -33,4 +34,22 @@ pub fn lose(tab: BrowserTab) {
   }
 
   wait(2s)
+}
+
+// `round` is a copy of the page's game, which says when to press. The page has to be at 10 frames
+// a second.
+pub fn lay_at(tab: BrowserTab, edit round: Round, place: Int) {
+  wait_until(edit round, it => it.is_sliding() and it.aim().left == place)
+  tab.press("space")
+  _ = round.press()
+}
+
+pub fn wait_until(edit round: Round, is_ready: fn(Round) -> Bool) {
+  var frames = 0
+  while not is_ready(round) {
+    round.advance(0.1)
+    frames += 1
+  }
+
+  wait(100ms * frames)
 }

@@ -1,23 +1,10 @@
 // Plays a whole year on the page, beside a copy of the game that says when to press.
-import test_tabs { BrowserTab, css, wait }
+import test_tabs { css, wait }
 import ./rules/players
 import ./rules/round { Round }
-import ./visits { figures, playing }
+import ./visits { figures, lay_at, playing }
 
 with test_tabs
-
-fn lay_well(tab: BrowserTab, edit round: Round) {
-  place = players.best_place(round.game)
-  var frames = 0
-  while not round.is_sliding() or round.aim().left != place {
-    round.advance(0.1)
-    frames += 1
-  }
-
-  wait(100ms * frames)
-  tab.press("space")
-  _ = round.press()
-}
 
 test "a year of good play goes through every season, and houses two more families" {
   set_time_limit(300s)
@@ -26,7 +13,7 @@ test "a year of good play goes through every season, and houses two more familie
   wait(100ms)
   for _ in 0..4 {
     for _ in 0..5 {
-      lay_well(tab, edit round)
+      lay_at(tab, edit round, players.best_place(round.game))
       news.append(tab.texts(css(".news p")))
       expect figures(tab)[2].starts_with("{round.game.island.ground.width()} need")
     }

@@ -33,7 +33,7 @@ pub fn paint_seams(brush: Brush, round: Round, ribbons: [Ribbon]) {
   for seam in island.ground.left + 1..island.ground.right {
     is_covered = aim.crosses(seam)
     foot = stack.underside(ribbons, F64(seam))
-    match warnings.hold_of(island, seam, round.game.wear()) {
+    match round.game.hold_of(seam) {
       :parting => paint_parting(brush, seam, foot, is_covered)
       :fraying => paint_fraying(brush, seam, foot, is_covered)
       :sound => continue

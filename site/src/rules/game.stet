@@ -5,7 +5,7 @@ import ./island { Change, Island, Wear }
 import ./mat { Span, columns }
 import ./seasons { Season }
 import ./village { House, are_apart, house_width, stand_on }
-import ./warnings
+import ./warnings { Hold }
 
 // The game ends when this many families have had to leave.
 pub const losses_allowed = 3
@@ -75,6 +75,15 @@ pub fn Game.seasons_kept(self) -> Size {
 // How much older the mats will get at the end of this turn.
 pub fn Game.wear(self) -> Wear { seasons.wear_before(@turn + 1) }
 
+// The warning that's shown on one of the island's seams in this turn.
+pub fn Game.hold_of(self, seam: Int) -> Hold {
+  claim if @island.ground.crosses(seam) {
+    (result == :parting) == warnings.is_parting(@island, seam)
+  }
+
+  warnings.hold_of(@island, seam, @wear())
+}
+
 pub fn Game.has_long_mat(self) -> Bool { @mends == mends_for_long_mat }
 
 pub fn Game.mat_width(self) -> Int {
@@ -115,6 +124,13 @@ pub fn Game.play(edit self, left: Int) -> Outcome {
     if warnings.safe_ground(old @island).covers(column) { @island.ground.covers(column) }
   }
 
+  // The next turn's red seams are just the amber ones that the mat missed, and that haven't
+  // drifted.
+  claim every seam in @island.ground.left + 1..@island.ground.right {
+    warnings.is_parting(@island, seam)
+      == ((old self).hold_of(seam) == :fraying and not result.change.laid.span.crosses(seam))
+  }
+
   // No family is lost while there's room for one more house.
   claim if @families_lost > old @families_lost {
     @island.ground.width() < (@houses.size + 1) * house_width
@@ -134,6 +150,12 @@ pub fn Game.play(edit self, left: Int) -> Outcome {
   spec sound = before.unmarked() + [change.laid]
   proof warnings.heeding_saves_the_ground(before, change.laid, sound, @island.ground)
   proof warnings.safe_ground_is_safe(before, change.laid, sound, @island.ground)
+  prove every seam in @island.ground.left + 1..@island.ground.right {
+    warnings.is_parting(@island, seam)
+      == ((old self).hold_of(seam) == :fraying and not span.crosses(seam))
+  } by {
+    warnings.fraying_comes_before_parting(before, change.laid, sound, old @wear(), @island, seam)
+  }
 
   is_mend = was_parting and @island.ground.contains(ground_before)
   @mends = if not change.drifted.is_empty() { 0 } else if is_mend { mends + 1 } else { mends }

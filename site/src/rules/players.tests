@@ -2,7 +2,6 @@
 import random
 import ./game { Game, Lake }
 import ./mat { columns }
-import ./warnings
 
 // Tries each place for the mat, and likes wide ground first, and then seams that will last.
 pub fn best_place(game: Game) -> Int {
@@ -21,7 +20,7 @@ fn worth(game: Game) -> Int {
   ground = game.island.ground
   var score = 1000 + 40 * min(ground.width(), game.columns_needed() + 2)
   for seam in ground.left + 1..ground.right {
-    score -= match warnings.hold_of(game.island, seam, game.wear()) {
+    score -= match game.hold_of(seam) {
       :parting => 6
       :fraying => 3
       :sound => 0

@@ -1,5 +1,5 @@
 // What the player is told about each seam, before they lay a mat.
-import ./binding { anchored_span, is_anchored_span, is_bound }
+import ./binding { anchored_span, is_anchored, is_anchored_span, is_bound }
 import ./island { Island, Wear, lifespan }
 import ./mat { Mat, Span, anchor, columns }
 
@@ -8,7 +8,9 @@ pub type Hold = sound | fraying | parting
 
 // `wear` is how far the clock will run in this turn.
 pub fn hold_of(island: Island, seam: Int, wear: Wear) -> Hold {
-  claim if island.ground.crosses(seam) { (result == :parting) == is_parting(island, seam) }
+  claim (result == :sound)
+    == any mat in island.mats { mat.span.crosses(seam) and island.age(mat) + wear < lifespan }
+  claim (result == :parting) == not is_bound(island.unmarked(), seam)
 
   newest = island.mats.last_where(mat => mat.span.crosses(seam)) else return :parting
   if island.is_marked(newest) { return :parting }
@@ -73,4 +75,38 @@ pub proof fn safe_ground_is_safe(island: Island, laid: Mat, surviving: [Mat], af
 
   safe = safe_ground(island)
   prove every seam in safe.left + 1..safe.right { is_bound(surviving, seam) }
+}
+
+pub proof fn fraying_comes_before_parting(
+  island: Island,
+  laid: Mat,
+  surviving: [Mat],
+  wear: Wear,
+  next: Island,
+  seam: Int,
+) {
+  require laid.laid_at == island.clock and next.clock == island.clock + wear
+  require is_turn(island, laid, surviving, next.ground) and next.ground.crosses(seam)
+  require next.mats == surviving.filter(mat => is_anchored(surviving, mat))
+
+  claim is_parting(next, seam)
+    == (hold_of(island, seam, wear) == :fraying and not laid.span.crosses(seam))
+
+  // No mat across a seam that's still in the island has drifted.
+  prove every mat in surviving {
+    if mat.span.crosses(seam) { next.mats.has(mat) }
+  } by {
+    binding.span_holds_just_the_anchored(surviving, next.ground, mat)
+  }
+
+  lasting =
+    island.mats.first_where(it => it.span.crosses(seam) and island.age(it) + wear < lifespan)
+  if laid.span.crosses(seam) {
+    prove next.mats.has(laid) and next.unmarked().has(laid)
+  } else if lasting is some(mat) {
+    prove surviving.has(mat) and next.unmarked().has(mat)
+  } else {
+    prove is_bound(surviving, seam) and is_bound(island.unmarked(), seam)
+    prove every mat in next.mats { not mat.span.crosses(seam) or next.is_marked(mat) }
+  }
 }
