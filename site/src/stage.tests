@@ -184,6 +184,21 @@ fn ruler_due(round: Round) -> Text {
   bars.join("")
 }
 
+// Whether each mat is striped, from the lowest up, looking in the middle of its second column.
+fn stripes(tab: BrowserTab, round: Round) -> List<Bool> {
+  mats = round.game.island.mats
+  List.filled_by(mats.size, index => {
+    column = mats[index].span.left + 1
+    layers = mats.count(mat => mat.span.covers(column))
+    below = mats[..index].count(mat => mat.span.covers(column))
+    y = 341.6 + 20.74 * (0.6 * F64(layers) - F64(below) - 0.5)
+
+    // There's a stripe every half a column, which is only a few pixels wide where a mat bends.
+    steps = List.filled_by(10, step => F64(column) + 0.275 + 0.05 * F64(step))
+    steps.any(x => is_red(color(tab, x, y)))
+  })
+}
+
 // Whether any sign would be different in a turn with this much wear.
 fn would_differ(round: Round, wear: Int) -> Bool {
   game = round.game
@@ -200,7 +215,7 @@ const long_game = [
 test "through changes of season and into a second year, the page warns just as the rules do" {
   set_time_limit(300s)
   tab = playing(frame_rate: 10)
-  var round = Round(1, :lively), telling_turns = List<Int>()
+  var round = Round(1, :lively), telling_turns = List<Int>(), double_turns = List<Int>()
   wait(100ms)
   for turn, place in long_game {
     // The window is only large for the one frame that's read, which keeps the test quick.
@@ -209,10 +224,17 @@ test "through changes of season and into a second year, the page warns just as t
     wait_until(edit round, it => it.seconds_sliding() > 0.1)
     expect (turn, signs(tab), ruler(tab)) == (turn, signs_due(round), ruler_due(round))
     if would_differ(round, round.game.season().wear) { telling_turns.push(turn) }
+    striped = stripes(tab, round)
+    if striped.count(it => it) > 1 { double_turns.push(turn) }
+    mats = copy round.game.island.mats
+
     tab.resize(520, 320)
     lay_at(tab, edit round, place)
+    rotted = round.last?.outcome.change.rotted else []
+    expect (turn, striped) == (turn, mats.map(mat => rotted.has(mat)))
   }
 
   // On these turns the signs depend on the coming season's wear, or on the year's.
   expect telling_turns == [9, 28, 29]
+  expect double_turns == [16, 18]
 }

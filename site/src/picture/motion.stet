@@ -15,6 +15,13 @@ const drift_reach = 3.5
 
 // The mats to draw, from the lowest up.
 pub fn ribbons(round: Round) -> List<Ribbon> {
+  // For as long as a mat is sliding, the painter is given every mat, in order and with its mark.
+  spec mats = round.game.island.mats
+  claim if round.is_sliding() {
+    result.size == mats.size
+      and every i in 0..mats.size { stack.shows(result[i], mats[i], round.game.island) }
+  }
+
   island = round.game.island
   if round.last is some(played) and not round.is_settled() {
     return ribbons_during(played, round.since_press)

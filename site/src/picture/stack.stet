@@ -28,7 +28,17 @@ pub fn Ribbon.shift(edit self, distance: F64) {
   @right += distance
 }
 
+// The ribbon lies at rest and in full view on the mat's columns, with stripes just if it's marked.
+pub spec fn shows(ribbon: Ribbon, mat: Mat, island: Island) -> Bool {
+  ribbon.left == F64(mat.span.left)
+    and ribbon.right == F64(mat.span.right)
+    and ribbon.is_marked == island.is_marked(mat)
+    and (ribbon.bulk, ribbon.lift, ribbon.opacity) == (1.0, 0.0, 1.0)
+}
+
 pub fn ribbon_of(mat: Mat, island: Island) -> Ribbon {
+  claim shows(result, mat, island)
+
   Ribbon {
     seed: mat.laid_at,
     left: F64(mat.span.left),
