@@ -1,11 +1,9 @@
-// Lays a mat as near to each of these columns as the slide comes.
+import ../rules/game { Lake }
+import ../rules/players
+
 fn after_laying(lefts: [Int]) -> Round {
   var round = Round(1, :lively)
-  for left in lefts {
-    while not round.is_sliding() or round.aim().left != left { round.advance(0.02) }
-
-    _ = round.press()
-  }
+  for left in lefts { players.press_at(edit round, left) }
 
   round
 }
@@ -26,4 +24,30 @@ test "a house with no room goes off in a boat, away from the island" {
   expect not gone.is_empty() and gone.all(it => it.middle < 10.5)
   round.advance(1.0)
   expect poses(round).size == 3 - gone.size
+}
+
+test "in any game, those who leave sail outward, and the rest end up on their own columns" (
+  lake: Lake,
+  places: List<u8>,
+) {
+  var round = Round(lake, :lively)
+  for place in places {
+    if round.game.is_over() { return }
+    before = copy round.game.houses
+    players.press_at(edit round, place)
+    staying = copy round.game.houses
+
+    round.advance(1.2)
+    for house in before.filter(it => not staying.any(other => other.family == it.family)) {
+      [pose] = poses(round).filter(it => it.family == house.family) else panic("not drawn once")
+      sailed = pose.middle - (F64(house.left) + 1.5)
+      expect pose.boat == 1.0 and sailed.abs() > 1.0
+      for other in before.filter(it => staying.any(kept => kept.family == it.family)) {
+        expect (sailed < 0.0) == (house.left < other.left)
+      }
+    }
+
+    round.advance(1.0)
+    expect poses(round) == staying.map(it => Pose { family: it.family, middle: F64(it.left) + 1.5 })
+  }
 }

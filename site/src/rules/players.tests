@@ -2,6 +2,7 @@
 import random
 import ./game { Game, Lake }
 import ./mat { columns }
+import ./round { Round }
 
 // Tries each place for the mat, and likes wide ground first, and then seams that will last.
 pub fn best_place(game: Game) -> Int {
@@ -39,4 +40,12 @@ pub fn play_out(lake: Lake, shake: F64) -> Game {
   }
 
   game
+}
+
+// Lets the mat slide to `place`, counting around again if that's off the lake, and lays it there.
+pub fn press_at(edit round: Round, place: Int) {
+  left = place % (columns - round.game.mat_width() + 1)
+  while not round.is_sliding() or round.aim().left != left { round.advance(0.02) }
+
+  _ = round.press()
 }
