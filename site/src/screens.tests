@@ -62,3 +62,29 @@ test "the tapestry has a row for each turn, from the bottom up" {
   expect thread(tab, 1, "laid") == ["0", "8", "19"]
   expect thread(tab, 2, "ground") == ["10", "5", "18"]
 }
+
+test "a link deals its own lake's mats, and the friend's link names that lake" {
+  set_time_limit(120s)
+  tab = playing(address: "/?lake=42")
+  lose(tab)
+  expect [1, 2, 3].map(turn => thread(tab, turn, "laid")[1]) == ["6", "8", "7"]
+  tab.click("Challenge a friend")
+  expect (tab.copied() else "").ends_with("/?lake=42")
+}
+
+fn lake_of_lost_game(tab: BrowserTab) -> Text {
+  lose(tab)
+  [line] = tab.texts(css(".summary p")).filter(it => it.starts_with("You laid")) else {
+    panic("no summary")
+  }
+
+  line.cut_text(" on lake ").1 else panic("no lake")
+}
+
+test "without a link, each game is on another lake" {
+  set_time_limit(120s)
+  tab = playing(address: "/")
+  first = lake_of_lost_game(tab)
+  tab.click("Play again")
+  expect lake_of_lost_game(tab) != first
+}

@@ -47,6 +47,8 @@ pub type Arrival = nobody | settled(family: Int) | turned_away(family: Int)
 pub data Outcome { change: Change, is_mend: Bool, departed: List<House>, arrival: Arrival }
 
 pub fn Game.new(lake: Lake) -> Game {
+  claim result.lake == lake and result.turn == 0
+
   var island = Island()
   for (left, right) in opening { _ = island.lay(Span { left, right }, Season.harvest.wear) }
 
@@ -93,6 +95,12 @@ pub fn Game.mat_width(self) -> Int {
   @season().narrowest + reeds.below(3) + (if @has_long_mat() { long_mat_bonus } else { 0 })
 }
 
+// Nothing that a player has done changes the mat that they're dealt, except by earning a long one.
+pub proof fn a_lake_deals_the_same_mats(mine: Game, yours: Game) {
+  require mine.lake == yours.lake and mine.turn == yours.turn and not yours.has_long_mat()
+  claim mine.mat_width() == yours.mat_width() + (if mine.has_long_mat() { 3 } else { 0 })
+}
+
 // Whether a family will ask for room when this season ends.
 pub fn Game.expects_family(self) -> Bool { @season().brings_family and @houses.size < most_houses }
 
@@ -104,7 +112,7 @@ pub fn Game.columns_needed(self) -> Int {
 // Lays this turn's mat, with its left end at `left`.
 pub fn Game.play(edit self, left: Int) -> Outcome {
   proved require not @is_over() and 0 <= left <= columns - @mat_width()
-  claim @turn == old @turn + 1
+  claim @turn == old @turn + 1 and @lake == old @lake
   claim result.change.laid.span.left == left
   claim result.change.laid.span.width() == old @mat_width()
   claim result.change.rotted == (old @island).mats.filter(mat => (old @island).is_marked(mat))

@@ -52,6 +52,33 @@ test "three mends earn one long mat" {
   expect not game.has_long_mat()
 }
 
+// The widths of a year's mats, without any long ones.
+fn deal(lake: Lake) -> Text {
+  game = Game(lake)
+  List.filled_by(20, turn => "{Game { ..game, turn }.mat_width()}").join("")
+}
+
+// Links to these lakes may already have been sent, so a new version has to deal them as before.
+test deal {
+  1    => "86767664565656676566"
+  42   => "68766665455565656676"
+  9999 => "76868564447575776765"
+}
+
+test "no two of the first 300 lakes deal the same year of mats" {
+  expect Set.of(List.filled_by(300, i => deal(i + 1))).size == 300
+}
+
+test "the harvest deals mats of 6 to 8 columns, the dry season 4 to 6, and the others 5 to 7" {
+  deals = List.filled_by(40, i => deal(i + 1))
+  widths = [0, 5, 10, 15].map(start => {
+    all = deals.map(it => it[start..start + 5]).join("")
+    [4, 5, 6, 7, 8, 9].filter(width => all.contains("{width}"))
+  })
+
+  expect widths == [[6, 7, 8], [4, 5, 6], [5, 6, 7], [5, 6, 7]]
+}
+
 test "anything adrift ends a run of mends" {
   expect played([14, 6]).mends == 2
   expect played([14, 0]).mends == 0
