@@ -5,7 +5,12 @@ import ./rules/round { Round }
 // Lake 1 deals mats that are 8, 6, 7, 6 and 7 columns wide. In the first year's calm seasons they
 // slide at 7 columns a second, from the left on the first turn and then from each side in turn.
 // A small window and few frames keep the tests quick, since there's no GPU to paint with.
-pub fn playing(width: Int = 520, height: Int = 320, frame_rate: Int = 30, address: Str = "/?lake=1") -> BrowserTab {
+pub fn playing(
+  width: Int = 520,
+  height: Int = 320,
+  frame_rate: Int = 30,
+  address: Str = "/?lake=1",
+) -> BrowserTab {
   tab = open_tab(address)
   tab.resize(width, height)
   tab.set_frame_rate(frame_rate)

@@ -4,7 +4,7 @@ import ./binding { is_anchored }
 import ./island { Change, Island, Wear }
 import ./mat { Span, columns }
 import ./seasons { Season }
-import ./village { House, are_apart, house_width, stand_on }
+import ./village { House, are_apart, homes_of, house_width, stand_on }
 import ./warnings { Hold }
 
 // The game ends when this many families have had to leave.
@@ -38,6 +38,10 @@ pub type Game {
   // Every house has ground of its own, and every family that ever came is housed or counted lost.
   claim are_apart(@houses) and stand_on(@houses, @island.ground)
   claim @houses.size + @families_lost == @families_seen
+  // Families are numbered as they come, and none has two houses.
+  claim every family: Int {
+    homes_of(family, @houses) <= (if 0 <= family < @families_seen { 1 } else { 0 })
+  }
   claim @families_seen >= losses_allowed
   claim 0 <= @mends <= mends_for_long_mat
 
@@ -138,6 +142,18 @@ pub fn Game.play(edit self, left: Int) -> Outcome {
     warnings.is_parting(@island, seam)
       == ((old self).hold_of(seam) == :fraying and not result.change.laid.span.crosses(seam))
   }
+
+  // Each family keeps its one house, unless it's among those who leave. Only a newcomer gains one.
+  claim every family: Int {
+    homes_of(family, @houses) + homes_of(family, result.departed)
+      == homes_of(family, old @houses) + (if result.arrival == :settled(family) { 1 } else { 0 })
+  }
+
+  claim every house in result.departed { old @houses.has(house) }
+  claim @families_lost
+    == old @families_lost
+      + result.departed.size
+      + (if result.arrival is :turned_away(_) { 1 } else { 0 })
 
   // No family is lost while there's room for one more house.
   claim if @families_lost > old @families_lost {

@@ -20,6 +20,11 @@ pub spec fn stand_on(houses: [House], ground: Span) -> Bool {
   }
 }
 
+// How many of these houses are this family's.
+pub spec fn homes_of(family: Int, houses: [House]) -> Int {
+  houses.count(house => house.family == family)
+}
+
 // Fits the houses onto new ground, and returns those that there's no room for.
 pub fn resettle(edit houses: List<House>, ground: Span) -> List<House> {
   proved require are_apart(houses)
@@ -27,8 +32,26 @@ pub fn resettle(edit houses: List<House>, ground: Span) -> List<House> {
   claim houses.size == min(old houses.size, room_on(ground))
   claim houses.size + result.size == old houses.size
 
+  // Each family either stays or leaves, from the house that it had.
+  claim every family: Int {
+    homes_of(family, houses) + homes_of(family, result) == homes_of(family, old houses)
+  }
+
+  claim every house in result { old houses.has(house) }
+
+  // Nobody is moved unless some house has lost its ground.
+  claim if stand_on(old houses, ground) { houses == old houses }
+
+  proof standing_houses_have_room(houses, ground)
+
   var leaving = List<House>()
   while houses.size > room_on(ground) {
+    invariant every family: Int {
+      homes_of(family, houses) + homes_of(family, leaving) == homes_of(family, old houses)
+    }
+
+    invariant if stand_on(old houses, ground) { houses == old houses }
+
     last = houses.size - 1
     is_left_farther = ground.left - houses[0].left >= houses[last].left + house_width - ground.right
     leaving.push(houses.remove(if is_left_farther { 0 } else { last }))
@@ -44,6 +67,10 @@ pub fn welcome(edit houses: List<House>, family: Int, ground: Span) -> Bool {
   claim are_apart(houses) and stand_on(houses, ground)
   claim result == (old houses.size < room_on(ground))
   claim if result { houses.size == old houses.size + 1 } else { houses == old houses }
+  claim every other: Int {
+    homes_of(other, houses)
+      == homes_of(other, old houses) + (if result and other == family { 1 } else { 0 })
+  }
 
   if houses.size >= room_on(ground) { return false }
   first = houses.first()?.left else ground.right
@@ -62,6 +89,9 @@ pub fn welcome(edit houses: List<House>, family: Int, ground: Span) -> Bool {
 fn carried_onto(houses: [House], ground: Span) -> List<House> {
   proved require are_apart(houses) and houses.size <= room_on(ground)
   claim are_apart(result) and stand_on(result, ground) and result.size == houses.size
+  claim every i in 0..houses.size { result[i].family == houses[i].family }
+  claim every family: Int { homes_of(family, result) == homes_of(family, houses) }
+  claim if stand_on(houses, ground) { result == houses }
 
   List.filled_by(houses.size, i => House {
     family: houses[i].family,
@@ -70,4 +100,11 @@ fn carried_onto(houses: [House], ground: Span) -> List<House> {
       ground.right - (houses.size - i) * house_width,
     ),
   })
+}
+
+proof fn standing_houses_have_room(houses: [House], ground: Span) {
+  require are_apart(houses)
+  claim if stand_on(houses, ground) { houses.size <= room_on(ground) }
+
+  prove every i in 0..houses.size { houses[0].left + i * house_width <= houses[i].left }
 }
