@@ -66,6 +66,7 @@ pub fn Game.new(lake: Lake) -> Game {
 }
 
 pub fn Game.is_over(self) -> Bool {
+  claim result == (@families_seen - @houses.size >= 3)
   claim if @houses.is_empty() { result }
 
   @families_lost >= losses_allowed
@@ -160,6 +161,20 @@ pub fn Game.play(edit self, left: Int) -> Outcome {
     @island.ground.width() < (@houses.size + 1) * house_width
   }
 
+  // A family comes with the last mat of every other season, until there are 8 houses.
+  claim (result.arrival != :nobody)
+    == (@turn % 10 == 5 and old @houses.size < 8 and old @families_lost + result.departed.size < 3)
+
+  // Covering every red seam is a mend. Anything adrift ends a run of them, and so does a long mat.
+  claim result.is_mend
+    == (is_heeded and any seam in 0..columns { warnings.is_parting(old @island, seam) })
+  claim if result.is_mend {
+    result.change.drifted.is_empty() and result.departed.is_empty()
+  }
+
+  spec run = if old @mends == 3 or not result.change.drifted.is_empty() { 0 } else { old @mends }
+  claim @mends == run + (if result.is_mend { 1 } else { 0 })
+
   // A game that isn't over has a house, so its island has seams to warn of.
   prove @houses[0].left + house_width <= @island.ground.right
 
@@ -171,16 +186,7 @@ pub fn Game.play(edit self, left: Int) -> Outcome {
 
   spec before = @island
   change = @island.lay(span, @wear())
-  spec sound = before.unmarked() + [change.laid]
-  proof warnings.heeding_saves_the_ground(before, change.laid, sound, @island.ground)
-  proof warnings.safe_ground_is_safe(before, change.laid, sound, @island.ground)
-  prove every seam in @island.ground.left + 1..@island.ground.right {
-    warnings.is_parting(@island, seam)
-      == ((old self).hold_of(seam) == :fraying and not span.crosses(seam))
-  } by {
-    warnings.fraying_comes_before_parting(before, change.laid, sound, old @wear(), @island, seam)
-  }
-
+  proof warnings.come_true(before, change, before.unmarked() + [change.laid], old @wear(), @island)
   is_mend = was_parting and @island.ground.contains(ground_before)
   @mends = if not change.drifted.is_empty() { 0 } else if is_mend { mends + 1 } else { mends }
   @turn += 1

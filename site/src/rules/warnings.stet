@@ -1,6 +1,6 @@
 // What the player is told about each seam, before they lay a mat.
 import ./binding { anchored_span, is_anchored, is_anchored_span, is_bound }
-import ./island { Island, Wear, lifespan }
+import ./island { Change, Island, Wear, lifespan }
 import ./mat { Mat, Span, anchor, columns }
 
 // A parting seam opens at the end of this turn, and a fraying one at the end of the next.
@@ -20,6 +20,7 @@ pub fn hold_of(island: Island, seam: Int, wear: Wear) -> Hold {
 // The seams inside the island that nothing but marked mats hold together.
 pub fn parting_seams(island: Island) -> List<Int> {
   claim every seam: Int { result.has(seam) == is_parting(island, seam) }
+  claim result.is_empty() == every seam in 0..columns { not is_parting(island, seam) }
 
   var seams = List<Int>()
   for seam in island.ground.left + 1..island.ground.right {
@@ -55,12 +56,46 @@ pub spec fn heeds(span: Span, island: Island) -> Bool {
   every seam in 0..=columns { not is_parting(island, seam) or span.crosses(seam) }
 }
 
-// `Game.play` proves this of the turn that it makes, in order to use the lemmas below.
+// `Game.play` proves what this requires of the turn that it makes, and then claims the same things.
+pub proof fn come_true(island: Island, change: Change, surviving: [Mat], wear: Wear, next: Island) {
+  require island.ground.width() > 1 and is_turn(island, change.laid, surviving, next.ground)
+  require change.laid.laid_at == island.clock and next.clock == island.clock + wear
+  require next.mats == surviving.filter(mat => is_anchored(surviving, mat))
+  require change.drifted == surviving.filter(mat => not is_anchored(surviving, mat))
+
+  spec span = change.laid.span
+  claim next.ground.contains(island.ground) == heeds(span, island)
+  claim safe_ground(island).width() == 0 or next.ground.contains(safe_ground(island))
+  claim every seam in next.ground.left + 1..next.ground.right {
+    is_parting(next, seam) == (hold_of(island, seam, wear) == :fraying and not span.crosses(seam))
+  } by {
+    fraying_comes_before_parting(island, change.laid, surviving, wear, next, seam)
+  }
+
+  claim if next.ground.contains(island.ground) and next.ground.overlaps(span) {
+    change.drifted.is_empty()
+  }
+
+  heeding_saves_the_ground(island, change.laid, surviving, next.ground)
+  safe_ground_is_safe(island, change.laid, surviving, next.ground)
+  prove every mat in surviving {
+    next.ground.overlaps(mat.span) == is_anchored(surviving, mat)
+  } by {
+    binding.span_holds_just_the_anchored(surviving, next.ground, mat)
+  }
+
+  if next.ground.contains(island.ground) and next.ground.overlaps(span) {
+    prove every mat in island.unmarked() { island.ground.overlaps(mat.span) }
+    prove every mat in surviving { next.ground.overlaps(mat.span) }
+    proof filter_none(surviving, mat => not is_anchored(surviving, mat))
+  }
+}
+
 spec fn is_turn(island: Island, laid: Mat, surviving: [Mat], after: Span) -> Bool {
   surviving == island.unmarked() + [laid] and is_anchored_span(surviving, after)
 }
 
-pub proof fn heeding_saves_the_ground(island: Island, laid: Mat, surviving: [Mat], after: Span) {
+proof fn heeding_saves_the_ground(island: Island, laid: Mat, surviving: [Mat], after: Span) {
   require is_turn(island, laid, surviving, after) and island.ground.width() > 1
   claim after.contains(island.ground) == heeds(laid.span, island)
 
@@ -69,7 +104,7 @@ pub proof fn heeding_saves_the_ground(island: Island, laid: Mat, surviving: [Mat
   prove is_bound(surviving, anchor) or is_bound(surviving, anchor + 1)
 }
 
-pub proof fn safe_ground_is_safe(island: Island, laid: Mat, surviving: [Mat], after: Span) {
+proof fn safe_ground_is_safe(island: Island, laid: Mat, surviving: [Mat], after: Span) {
   require is_turn(island, laid, surviving, after)
   claim safe_ground(island).width() == 0 or after.contains(safe_ground(island))
 
@@ -77,7 +112,7 @@ pub proof fn safe_ground_is_safe(island: Island, laid: Mat, surviving: [Mat], af
   prove every seam in safe.left + 1..safe.right { is_bound(surviving, seam) }
 }
 
-pub proof fn fraying_comes_before_parting(
+proof fn fraying_comes_before_parting(
   island: Island,
   laid: Mat,
   surviving: [Mat],
