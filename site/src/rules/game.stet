@@ -197,6 +197,15 @@ pub fn Game.play(edit self, left: Int) -> Outcome {
   Outcome { change, is_mend, departed, arrival }
 }
 
+// The game that `play` would leave, and what it would return, for claims to compare with.
+pub fn Game.after(self, left: Int) -> (Game, Outcome) {
+  proved require not @is_over() and 0 <= left <= columns - @mat_width()
+
+  var next = copy self
+  outcome = next.play(left)
+  (next, outcome)
+}
+
 fn Game.receive_family(edit self) -> Arrival {
   family = @families_seen
   @families_seen += 1

@@ -8,9 +8,7 @@ import ./round { Round }
 pub fn best_place(game: Game) -> Int {
   var best = 0, best_score = -1
   for left in 0..=columns - game.mat_width() {
-    var trial = copy game
-    _ = trial.play(left)
-    score = worth(trial)
+    score = worth(game.after(left).0)
     if score > best_score { (best, best_score) = (left, score) }
   }
 

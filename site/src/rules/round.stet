@@ -16,8 +16,16 @@ pub type Round {
   pub readonly history: List<Row> = [],
   pub readonly since_press: F64 = 0.0,
 }
+  // Only a press changes the game, whatever methods are added later.
+  claim every method except [press] { identical(@game, old @game) }
+  claim every method { @pace == old @pace }
+  claim @history.size == @game.turn
 
-pub fn Round.new(lake: Lake, pace: Pace) -> Round { Round { game: Game(lake), pace } }
+pub fn Round.new(lake: Lake, pace: Pace) -> Round {
+  claim result.game == Game(lake) and result.pace == pace
+
+  Round { game: Game(lake), pace }
+}
 
 // Only the mat moves with time. Nothing rots while the player waits.
 pub fn Round.advance(edit self, seconds: F64) {
@@ -56,6 +64,17 @@ pub fn Round.press(edit self) -> Outcome? {
   claim if result is none { identical(self, old self) }
   claim if result is some(outcome) { outcome.change.laid.span == old @aim() }
   claim if result is not none { @game.turn == old @game.turn + 1 }
+
+  // The island, the houses and all the rest are just as one turn of the rules leaves them.
+  claim if result is some(outcome) { (@game, outcome) == (old @game).after(old @aim().left) }
+
+  // The picture and the tapestry are told of that same turn.
+  claim if result is some(outcome) {
+    identical(@last, some(Played { before: old @game, outcome, released_at: old @position() }))
+      and @history
+        == old @history
+          + [Row { before: old @game.island.ground, after: @game.island.ground, laid: old @aim() }]
+  }
 
   if not @is_sliding() { return none }
   before = copy @game
