@@ -4,9 +4,19 @@ import ./help { Help }
 import ./hud
 import ./keys
 import ./play
+import ./rules/round { Round }
 import ./screens
 import ./sound
 import ./stage { Stage }
+
+// The game changes only by a new start, or by a press of the player's. These cover every handler
+// and task, and `Round` claims that its other methods leave the game alone.
+claim never uses Round.new except [play.start]
+claim never uses play.start except [screens.Title, screens.Ending]
+claim never uses play.show_title except [screens.Paused, screens.Ending]
+claim never uses Round.press except [play.press]
+claim never uses play.press except [play.lay_mat]
+claim never uses play.lay_mat except [keys.press, stage.press]
 
 var shows_help = false
 

@@ -1,6 +1,6 @@
 // The game that's on the page, and what the player can do to it.
 import router
-import ./rules/game { Lake, last_lake }
+import ./rules/game { Lake, Outcome, last_lake }
 import ./records
 import ./rules/round { Round }
 import ./rules/slide { Pace }
@@ -9,8 +9,11 @@ import ./words { Remark }
 
 pub type Screen = title | playing | paused | finished
 
+// The island behind the title.
+const backdrop = Round(1, :lively)
+
 pub var screen = Screen.title
-pub var round = Round(1, :lively)
+pub var round = backdrop
 pub var news: List<Remark> = []
 
 // The record as it stood when this game began.
@@ -41,28 +44,45 @@ pub fn resume() {
 }
 
 pub fn pause() {
+  claim identical(@round, old @round)
+
   if @screen == :playing and not @round.game.is_over() { @screen = :paused }
 }
 
 pub fn show_title() {
-  @round = Round(1, :lively)
+  @round = backdrop
   @screen = :title
 }
 
 pub fn tick(seconds: F64) {
+  claim identical(@round.game, old @round.game)
+  claim if old @screen == :paused { identical(@round, old @round) }
+
   if @screen != :playing and @screen != :finished { return }
   @round.advance(seconds)
   if @screen == :playing and @round.is_finished() { @screen = :finished }
 }
 
 pub fn lay_mat() {
-  if @screen != :playing { return }
-  outcome = @round.press() else return
+  outcome = press() else return
   @news = words.news(outcome, @round.game)
   sound.play_turn(outcome, @round.game)
 
   // A record is saved as it's set, so that closing the page doesn't lose it.
   records.note(@round.pace, @round.game.seasons_kept())
+}
+
+// This is apart from the sound and the saving, since a claim about a var can't reach past a port.
+fn press() -> Outcome? {
+  spec before = old @round
+  claim if old @screen == :playing and before.is_sliding() {
+    result is some(outcome) and (@round.game, outcome) == before.game.after(before.aim().left)
+  } else {
+    result is none and identical(@round, before)
+  }
+
+  if @screen != :playing { return none }
+  @round.press()
 }
 
 task pause_when_away {

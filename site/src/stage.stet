@@ -15,9 +15,13 @@ pub view Stage() {
     tabindex="-1"
     role="img"
     aria-label={words.description(play.game)}
-    on.pointerdown={if event.button == 0 { play.lay_mat() }}
+    on.pointerdown={press(event)}
     on.mount={await animate(element)}
   ></canvas>
+}
+
+pub fn press(event: PointerEvent) {
+  if event.button == 0 { play.lay_mat() }
 }
 
 fn animate(canvas: HTMLCanvasElement) {

@@ -39,9 +39,8 @@ pub type Game {
   claim are_apart(@houses) and stand_on(@houses, @island.ground)
   claim @houses.size + @families_lost == @families_seen
   // Families are numbered as they come, and none has two houses.
-  claim every family: Int {
-    homes_of(family, @houses) <= (if 0 <= family < @families_seen { 1 } else { 0 })
-  }
+  claim every house in @houses { 0 <= house.family < @families_seen }
+  claim every family in 0..@families_seen { homes_of(family, @houses) <= 1 }
   claim @families_seen >= losses_allowed
   claim 0 <= @mends <= mends_for_long_mat
 

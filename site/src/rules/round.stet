@@ -90,3 +90,6 @@ pub fn Round.press(edit self) -> Outcome? {
   @since_press = 0.0
   outcome
 }
+
+// A claim about the page's var needs an example, to show that a Round can meet its type's claims.
+pub spec fn example() -> Round { Round(1, :lively) }

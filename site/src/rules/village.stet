@@ -22,6 +22,8 @@ pub spec fn stand_on(houses: [House], ground: Span) -> Bool {
 
 // How many of these houses are this family's.
 pub spec fn homes_of(family: Int, houses: [House]) -> Int {
+  claim (result > 0) == any house in houses { house.family == family }
+
   houses.count(house => house.family == family)
 }
 
@@ -38,6 +40,7 @@ pub fn resettle(edit houses: List<House>, ground: Span) -> List<House> {
   }
 
   claim every house in result { old houses.has(house) }
+  claim every house in houses { homes_of(house.family, old houses) > 0 }
 
   // Nobody is moved unless some house has lost its ground.
   claim if stand_on(old houses, ground) { houses == old houses }
@@ -70,6 +73,10 @@ pub fn welcome(edit houses: List<House>, family: Int, ground: Span) -> Bool {
   claim every other: Int {
     homes_of(other, houses)
       == homes_of(other, old houses) + (if result and other == family { 1 } else { 0 })
+  }
+
+  claim every house in houses {
+    house.family == family or homes_of(house.family, old houses) > 0
   }
 
   if houses.size >= room_on(ground) { return false }
