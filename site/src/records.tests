@@ -1,0 +1,54 @@
+import test_tabs { BrowserTab, css, open_tab, wait }
+import ./rules/round { Round }
+import ./visits { lay_at, lose, play_first_season, playing }
+
+with test_tabs
+
+fn saved(tab: BrowserTab) -> Text? { tab.stored(:local, "fresh-reeds-records") }
+
+fn best_shown(tab: BrowserTab) -> List<Text> { tab.texts(css(".best")) }
+
+test "a gentle game beats the gentle record, and leaves a higher lively one alone" {
+  set_time_limit(120s)
+  tab = open_tab("/?lake=1")
+  tab.resize(520, 320)
+  tab.set_frame_rate(10)
+  tab.store(:local, "fresh-reeds-records", `{"gentle":0,"lively":9}`)
+  tab.click("Gentle")
+  tab.click("Start")
+  var round = Round(1, :gentle)
+  for place in [14, 6, 10, 10, 6] { lay_at(tab, edit round, place) }
+
+  expect saved(tab) == `{"gentle":1,"lively":9}`
+  lose(tab)
+  expect best_shown(tab) == ["That's a new record!"]
+}
+
+test "records that another tab sets in mid-game aren't overwritten" {
+  set_time_limit(120s)
+  (theirs, kept) = each(
+    (`{"gentle":7,"lively":0}`, `{"gentle":7,"lively":1}`),
+    (`{"gentle":0,"lively":5}`, `{"gentle":0,"lively":5}`),
+  )
+  tab = playing()
+  tab.store(:local, "fresh-reeds-records", theirs)
+  play_first_season(tab)
+  expect saved(tab) == kept
+}
+
+test "records that can't be read count as none" {
+  tab = open_tab("/")
+  tab.store(:local, "fresh-reeds-records", `{"gentle":0,"lively":2}`)
+  expect best_shown(tab) == ["Your best at this pace is 2 seasons."]
+  tab.store(:local, "fresh-reeds-records", each("reeds", `{"lively":-1}`))
+  tab.reload()
+  expect best_shown(tab).is_empty() and tab.is_visible("Start")
+}
+
+test "the game goes on when its record can't be saved" {
+  set_time_limit(120s)
+  tab = playing()
+  tab.set_storage_full(true)
+  play_first_season(tab)
+  expect saved(tab) is none and tab.texts(css("#kept dd")) == ["1"]
+}
