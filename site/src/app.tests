@@ -1,5 +1,6 @@
 import test_tabs { css, open_blank_tab, open_tab, role, wait }
-import ./visits { figures, lose, mats_laid, play_first_season, playing }
+import ./rules/round { Round }
+import ./visits { figures, lay_at, lose, mats_laid, play_first_season, playing }
 
 with test_tabs
 
@@ -172,4 +173,16 @@ test "on a phone the figures fit beside the buttons, and a tap lays one mat" {
 test "random clicks and keys break nothing" {
   set_time_limit(120s)
   playing(frame_rate: 5).run_random_steps(60)
+}
+
+test "the figures count the families that are lost" {
+  set_time_limit(120s)
+  tab = playing(frame_rate: 10)
+  var round = Round(1, :lively)
+
+  // Missing the first two red seams leaves columns 10 to 18, with room for two houses of three.
+  lay_at(tab, edit round, 15)
+  lay_at(tab, edit round, 12)
+  expect figures(tab) == ["Harvest", "0", "8 need 9", "1 of 3", ""]
+  expect tab.texts(css(".news p")) == ["A section drifts away.", "No room: 1 family had to leave."]
 }

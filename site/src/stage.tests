@@ -1,6 +1,7 @@
 // These read the canvas back. In a window of this size a column is 40 pixels wide, the first one
 // starts at 20, a layer is about 21 high, and the waterline is at 342.
 import test_tabs { BrowserTab, TestColor, css, wait }
+import ./rules/mat { Mat }
 import ./rules/round { Round }
 import ./rules/warnings
 import ./visits { lay_at, playing, wait_until }
@@ -157,6 +158,14 @@ test "a house is drawn on its columns, and moves in when they drift away" {
   expect has_third_house(tab, 12) and not has_third_house(tab, 16)
 }
 
+test "the stake is drawn in the middle column" {
+  tab = playing_large()
+  wait(150ms)
+  posts = List.filled_by(25, column => color(tab, F64(column) + 0.5, 430.0))
+  expect List.filled_by(25, column => column).filter(column => posts[column].r > posts[column].b)
+    == [12]
+}
+
 // The signs that the rules call for.
 fn signs_due(round: Round) -> List<(Int, Text)> {
   ground = round.game.island.ground
@@ -184,18 +193,34 @@ fn ruler_due(round: Round) -> Text {
   bars.join("")
 }
 
-// Whether each mat is striped, from the lowest up, looking in the middle of its second column.
-fn stripes(tab: BrowserTab, round: Round) -> List<Bool> {
-  mats = round.game.island.mats
-  List.filled_by(mats.size, index => {
-    column = mats[index].span.left + 1
-    layers = mats.count(mat => mat.span.covers(column))
-    below = mats[..index].count(mat => mat.span.covers(column))
-    y = 341.6 + 20.74 * (0.6 * F64(layers) - F64(below) - 0.5)
+// Whether one mat of a stack at rest has stripes in this column.
+fn has_stripes(tab: BrowserTab, mats: [Mat], index: Int, column: Int) -> Bool {
+  layers = mats.count(mat => mat.span.covers(column))
+  below = mats[..index].count(mat => mat.span.covers(column))
+  y = 341.6 + 20.74 * (0.6 * F64(layers) - F64(below) - 0.5)
 
-    // There's a stripe every half a column, which is only a few pixels wide where a mat bends.
-    steps = List.filled_by(10, step => F64(column) + 0.275 + 0.05 * F64(step))
-    steps.any(x => is_red(color(tab, x, y)))
+  // There's a stripe every half a column, which is only a few pixels wide where a mat bends.
+  steps = List.filled_by(10, step => F64(column) + 0.275 + 0.05 * F64(step))
+  steps.any(x => is_red(color(tab, x, y)))
+}
+
+// Whether each mat is striped, from the lowest up. One that is has to be so from end to end.
+fn stripes(tab: BrowserTab, mats: [Mat]) -> List<Bool> {
+  List.filled_by(mats.size, index => {
+    span = mats[index].span
+    if not has_stripes(tab, mats, index, span.left + 1) { return false }
+    expect has_stripes(tab, mats, index, span.left)
+    expect has_stripes(tab, mats, index, span.right - 1)
+    true
+  })
+}
+
+// Whether there are reeds just outside and inside each end of where the sliding mat should be.
+fn sliding_ends(tab: BrowserTab, round: Round) -> List<Bool> {
+  left = round.position()
+  right = left + F64(round.game.mat_width())
+  [left - 0.25, left + 0.25, right - 0.25, right + 0.25].map(x => {
+    [151.0, 155.0, 159.0].any(y => is_fresh_reed(color(tab, x, y)))
   })
 }
 
@@ -216,7 +241,6 @@ test "through changes of season and into a second year, the page warns just as t
   set_time_limit(300s)
   tab = playing(frame_rate: 10)
   var round = Round(1, :lively), telling_turns = List<Int>(), double_turns = List<Int>()
-  wait(100ms)
   for turn, place in long_game {
     // The window is only large for the one frame that's read, which keeps the test quick.
     wait_until(edit round, it => it.seconds_sliding() > 0.0)
@@ -224,9 +248,10 @@ test "through changes of season and into a second year, the page warns just as t
     wait_until(edit round, it => it.seconds_sliding() > 0.1)
     expect (turn, signs(tab), ruler(tab)) == (turn, signs_due(round), ruler_due(round))
     if would_differ(round, round.game.season().wear) { telling_turns.push(turn) }
-    striped = stripes(tab, round)
-    if striped.count(it => it) > 1 { double_turns.push(turn) }
+    expect (turn, sliding_ends(tab, round)) == (turn, [false, true, true, false])
     mats = copy round.game.island.mats
+    striped = stripes(tab, mats)
+    if striped.count(it => it) > 1 { double_turns.push(turn) }
 
     tab.resize(520, 320)
     lay_at(tab, edit round, place)

@@ -1,3 +1,6 @@
+import ./rules/game { Lake }
+import ./rules/mat { columns }
+
 // The news of the last of these turns, and the advice for the next.
 fn said_after(lefts: [Int]) -> (List<Text>, Text) {
   var game = Game(1), told = List<Text>()
@@ -40,4 +43,29 @@ test "a bare stake is warned of a turn ahead" {
   }
 
   expect game.island.mats.is_empty()
+}
+
+test "in any game, the description lists just the seams that a mat has to cross" (
+  lake: Lake,
+  places: List<u8>,
+) {
+  var game = Game(lake)
+  for place in places {
+    if game.is_over() { return }
+    listed = description(game).cut_text("About to open after column ").1 else ""
+    seams = listed.replace(".", "").split(',').list().filter_map(it => it.trim().to_int())
+    advised = advice(game).text
+    if advised.starts_with("No seam") { expect seams.is_empty() }
+    if advised.starts_with("Cover the") {
+      expect advised.contains(
+        if seams.size == 1 { "the red seam." } else { "the {seams.size} red seams" }
+      )
+    }
+
+    ground = game.island.ground
+    left = Int(place) % (columns - game.mat_width() + 1)
+    is_covered = seams.all(seam => left < seam < left + game.mat_width())
+    _ = game.play(left)
+    expect game.island.ground.contains(ground) == is_covered
+  }
 }

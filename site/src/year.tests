@@ -10,7 +10,6 @@ test "a year of good play goes through every season, and houses two more familie
   set_time_limit(300s)
   tab = playing(frame_rate: 10)
   var round = Round(1, :lively), calendar = List<Text>(), news = List<Text>()
-  wait(100ms)
   for _ in 0..4 {
     for _ in 0..5 {
       lay_at(tab, edit round, players.best_place(round.game))
