@@ -174,6 +174,9 @@ pub fn Game.play(edit self, left: Int) -> Outcome {
   spec run = if old @mends == 3 or not result.change.drifted.is_empty() { 0 } else { old @mends }
   claim @mends == run + (if result.is_mend { 1 } else { 0 })
 
+  // The score never falls, so a record that's saved in mid-game is never more than was earned.
+  claim old @seasons_kept() <= @seasons_kept() <= @turn / 5
+
   // A game that isn't over has a house, so its island has seams to warn of.
   prove @houses[0].left + house_width <= @island.ground.right
 

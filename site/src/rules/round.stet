@@ -53,6 +53,8 @@ pub fn Round.position(self) -> F64 { slide.position(@game, @pace, @seconds_slidi
 
 // The columns that the mat would land on if it were laid now.
 pub fn Round.aim(self) -> Span {
+  claim result.left == slide.landing(@position(), @game.mat_width())
+
   width = @game.mat_width()
   left = slide.landing(@position(), width)
   Span { left, right: left + width }

@@ -23,5 +23,8 @@ pub fn landing(position: F64, width: Int) -> Int {
   require 0 < width < columns
   claim 0 <= result <= columns - width
 
+  // The millionth is for this claim's own rounding.
+  claim if 0.0 <= position <= F64(columns - width) { (F64(result) - position).abs() <= 0.500001 }
+
   position.round().to_int_clamped(0, columns - width)
 }
