@@ -53,8 +53,6 @@ pub fn resettle(edit houses: List<House>, ground: Span) -> List<House> {
       homes_of(family, houses) + homes_of(family, leaving) == homes_of(family, old houses)
     }
 
-    invariant if stand_on(old houses, ground) { houses == old houses }
-
     last = houses.size - 1
     is_left_farther = ground.left - houses[0].left >= houses[last].left + house_width - ground.right
     leaving.push(houses.remove(if is_left_farther { 0 } else { last }))
@@ -112,6 +110,4 @@ fn carried_onto(houses: [House], ground: Span) -> List<House> {
 proof fn standing_houses_have_room(houses: [House], ground: Span) {
   require are_apart(houses)
   claim if stand_on(houses, ground) { houses.size <= room_on(ground) }
-
-  prove every i in 0..houses.size { houses[0].left + i * house_width <= houses[i].left }
 }

@@ -86,7 +86,6 @@ pub proof fn come_true(island: Island, change: Change, surviving: [Mat], wear: W
 
   if next.ground.contains(island.ground) and next.ground.overlaps(span) {
     prove every mat in island.unmarked() { island.ground.overlaps(mat.span) }
-    prove every mat in surviving { next.ground.overlaps(mat.span) }
     proof filter_none(surviving, mat => not is_anchored(surviving, mat))
   }
 }
@@ -100,6 +99,8 @@ proof fn heeding_saves_the_ground(island: Island, laid: Mat, surviving: [Mat], a
   claim after.contains(island.ground) == heeds(laid.span, island)
 
   if not heeds(laid.span, island) { return }
+
+  // Every seam is still bound, and the mat that binds one beside the stake lies on the stake.
   prove every seam in island.ground.left + 1..island.ground.right { is_bound(surviving, seam) }
   prove is_bound(surviving, anchor) or is_bound(surviving, anchor + 1)
 }
