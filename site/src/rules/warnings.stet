@@ -140,6 +140,8 @@ proof fn fraying_comes_before_parting(
   if laid.span.crosses(seam) {
     prove next.mats.has(laid) and next.unmarked().has(laid)
   } else if lasting is some(mat) {
+    // This step saves the prover a long search.
+    prove island.mats.has(mat) and island.unmarked().has(mat)
     prove surviving.has(mat) and next.unmarked().has(mat)
   } else {
     prove is_bound(surviving, seam) and is_bound(island.unmarked(), seam)
