@@ -1,5 +1,5 @@
-import test_tabs { open_tab, wait }
-import ./visits { mats_laid }
+import test_tabs { BrowserTab, css, open_blank_tab, open_tab, wait }
+import ./visits { lose, mats_laid }
 
 with test_tabs
 
@@ -10,4 +10,56 @@ test "a double click on Start doesn't lay the first mat" {
   tab.pointer_down()
   tab.pointer_up()
   expect mats_laid(tab) == "0 of 5 mats laid this season"
+}
+
+type Scene = title | playing | paused | help | ending
+
+fn showing(scene: Scene) -> BrowserTab {
+  tab = open_blank_tab()
+  tab.add_touch_screen()
+  tab.resize(640, 320)
+  tab.visit("/?lake=1")
+  tab.set_frame_rate(10)
+  if scene != :title { tab.press("enter") }
+  match scene {
+    :title | :playing => {}
+    :paused => tab.press("escape")
+    :help => tab.press_in("How to play", "enter")
+    :ending => lose(tab)
+  }
+
+  tab
+}
+
+// Mute is left out, since it stays where it is, and two presses on it rightly make two changes.
+fn state(tab: BrowserTab) -> Text { tab.screen().replace("Mute, on", "Mute") }
+
+// While a dialog is open, every point of the window is its own or its backdrop's.
+fn press_at(tab: BrowserTab, x: F64, y: F64, is_finger: Bool) {
+  front = css(if tab.count(css("dialog")) > 0 { "dialog" } else { "main" })
+  box = tab.bounding_box(front)
+  if is_finger {
+    tab.finger_down(front, x - box.x, y - box.y)
+    tab.finger_up()
+  } else {
+    tab.point_at(front, x - box.x, y - box.y)
+    tab.pointer_down()
+    tab.pointer_up()
+  }
+}
+
+// A button that's behind a dialog stands for a press outside that dialog.
+test "on any button of any screen, a double click or tap does no more than a single one" {
+  set_time_limit(120s)
+  tab = showing(each(Scene.all))
+  buttons = tab.bounding_boxes(css("button"))
+  button = buttons[each(0..buttons.size)]
+  (x, y) = (button.x + button.width / 2.0, button.y + button.height / 2.0)
+  is_finger = each(false, true)
+
+  press_at(tab, x, y, is_finger)
+  wait(300ms)
+  once = state(tab)
+  press_at(tab, x + 3.0, y + 3.0, is_finger)
+  expect state(tab) == once
 }
