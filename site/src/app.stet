@@ -1,5 +1,6 @@
 // Fresh Reeds on Top: a stacking game about keeping a floating island in one piece.
 import icons { Icon }
+import ./gestures
 import ./help { Help }
 import ./hud
 import ./keys
@@ -23,7 +24,7 @@ var shows_help = false
 live is_in_game = play.screen is :playing | :paused
 
 view Page() {
-  <main class="dark" on.keydown={keys.press(event)}>
+  <main class="dark" on.mount={gestures.watch()} on.keydown={keys.press(event)}>
     <Stage/>
     match play.screen {
       :title => <screens.Title/>

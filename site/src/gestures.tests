@@ -12,6 +12,15 @@ test "a double click on Start doesn't lay the first mat" {
   expect mats_laid(tab) == "0 of 5 mats laid this season"
 }
 
+test "a later click in the same place lays the mat" {
+  tab = open_tab("/?lake=1")
+  tab.click("Start")
+  wait(550ms)
+  tab.pointer_down()
+  tab.pointer_up()
+  expect mats_laid(tab) == "1 of 5 mats laid this season"
+}
+
 type Scene = title | playing | paused | help | ending
 
 fn showing(scene: Scene) -> BrowserTab {
