@@ -72,3 +72,12 @@ test "on any button of any screen, a double click or tap does no more than a sin
   press_at(tab, x + 3.0, y + 3.0, is_finger)
   expect state(tab) == once
 }
+
+test "holding Escape leaves the game paused" {
+  tab = showing(:playing)
+  tab.key_down("escape")
+  wait(500ms)
+  tab.key_repeat("escape")
+  tab.key_up("escape")
+  expect tab.is_visible("Resume")
+}
