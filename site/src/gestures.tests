@@ -81,3 +81,22 @@ test "holding Escape leaves the game paused" {
   tab.key_up("escape")
   expect tab.is_visible("Resume")
 }
+
+test "on any screen, a key that's held down does no more than it did at first" {
+  set_time_limit(120s)
+  tab = showing(each(Scene.all))
+  key = each("enter", "escape", "space")
+
+  // Enter acts on whichever button has the focus.
+  if key == "enter" {
+    for _ in 0..each(0..=tab.count(css("button"))) { tab.press("tab") }
+  }
+
+  tab.key_down(key)
+  wait(100ms)
+  once = tab.screen()
+  for _ in 0..2 {
+    tab.key_repeat(key)
+    expect tab.screen() == once
+  }
+}
