@@ -7,12 +7,19 @@ const double_click_time = 500ms
 // This is in pixels, and allows for a finger.
 const double_click_reach = 24.0
 
+// A held Tab or arrow may repeat, but these keys press buttons and close dialogs.
+const pressing_keys = ["Enter", "Escape", " "]
+
 data Press { target: Element?, x: F64, y: F64, time: MonotonicTime }
 
 var last_press: Press? = none
 var is_stray = false
 
 pub fn watch() {
+  document.on_keydown(event => {
+    if event.repeat and pressing_keys.has(event.key) { drop(event) }
+  }, capture: true)
+
   document.on_pointerdown(event => {
     note(Press {
       target: event.target_element.map(it => it.closest("button") else it),
