@@ -1,4 +1,4 @@
-import test_tabs { BrowserTab, css, open_tab }
+import test_tabs { BrowserTab, css, open_tab, wait }
 import ./visits { lose, play_first_season, playing }
 
 with test_tabs
@@ -87,4 +87,14 @@ test "without a link, each game is on another lake" {
   first = lake_of_lost_game(tab)
   tab.click("Play again")
   expect lake_of_lost_game(tab) != first
+}
+
+test "Enter on the friend's link copies it, however soon it was reached" {
+  set_time_limit(120s)
+  tab = playing()
+  lose(tab)
+  tab.focus("Challenge a friend")
+  wait(2s)
+  tab.press("enter")
+  expect tab.is_visible("Copied. The link deals the same mats.")
 }
