@@ -98,3 +98,13 @@ test "Enter on the friend's link copies it, however soon it was reached" {
   tab.press("enter")
   expect tab.is_visible("Copied. The link deals the same mats.")
 }
+
+test "on the ending, the focus stays on whichever button it was moved to" {
+  set_time_limit(120s)
+  tab = playing()
+  lose(tab)
+  button = each(tab.texts(css(".ending button")) + ["Mute", "How to play"])
+  tab.focus(button)
+  wait(5s)
+  expect tab.is_focused(button)
+}
