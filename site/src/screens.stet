@@ -45,13 +45,21 @@ pub view Paused() {
 }
 
 pub view Ending(game: Game) {
+  var has_focus_moved = false
+
+  // "Play again" gets the focus late, so it mustn't take it from a button that's been chosen since.
+  live offers_replay = play.has_ending_sunk_in and not @has_focus_moved
   live cause = if game.island.mats.is_empty() {
     "The island slipped its stake."
   } else {
     "Too many families found no room."
   }
 
-  <section class="ending" aria-label="The end of the game">
+  <section
+    class="ending"
+    aria-label="The end of the game"
+    on.mount={document.on_focusin(_ => @has_focus_moved = true)}
+  >
     <div class="summary">
       <p>{@cause}</p>
       <h2>"{game.seasons_kept().with_noun("season", "seasons")} afloat"</h2>
@@ -62,7 +70,7 @@ pub view Ending(game: Game) {
         <Best/>
       }
       <div class="buttons">
-        <button class="primary" autofocus={play.has_ending_sunk_in} on.click={play.start(@pace)}>
+        <button class="primary" autofocus={@offers_replay} on.click={play.start(@pace)}>
           "Play again"
         </button>
         <button on.click={play.show_title()}>"Change pace"</button>
