@@ -52,3 +52,18 @@ test "the game goes on when its record can't be saved" {
   play_first_season(tab)
   expect saved(tab) is none and tab.texts(css("#kept dd")) == ["1"]
 }
+
+// On lake 1 these finish the first season with the fifth mat, and lose the game with the last.
+const one_season = [15, 2, 3, 3, 14, 14, 4, 19, 15]
+
+test "a game that's worse than another tab's isn't called a new record" {
+  set_time_limit(120s)
+  tab = playing(frame_rate: 10)
+  tab.store(:local, "fresh-reeds-records", `{"gentle":0,"lively":9}`)
+  var round = Round(1, :lively)
+  for place in one_season { lay_at(tab, edit round, place) }
+
+  wait(2s)
+  expect tab.is_visible("1 season afloat")
+  expect best_shown(tab) == ["Your best at this pace is 9 seasons."]
+}
