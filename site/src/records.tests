@@ -67,3 +67,23 @@ test "a game that's worse than another tab's isn't called a new record" {
   expect tab.is_visible("1 season afloat")
   expect best_shown(tab) == ["Your best at this pace is 9 seasons."]
 }
+
+test "a record is announced just if this game was the first to reach the best score" {
+  set_time_limit(120s)
+
+  // The other tab saves a lower, an equal or a higher score, before or after this one's fifth mat.
+  (theirs, mats_before_theirs) = each((0, 4), (1, 4), (2, 4), (1, 5), (2, 5))
+  tab = playing(frame_rate: 10)
+  var round = Round(1, :lively)
+  for laid, place in one_season {
+    if laid == mats_before_theirs {
+      tab.store(:local, "fresh-reeds-records", "\{\"gentle\":0,\"lively\":{theirs}}")
+    }
+
+    lay_at(tab, edit round, place)
+  }
+
+  wait(2s)
+  is_first = theirs < 1 or (theirs == 1 and mats_before_theirs == 5)
+  expect tab.is_visible("That's a new record!") == is_first
+}
