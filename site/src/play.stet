@@ -16,10 +16,11 @@ pub var screen = Screen.title
 pub var round = backdrop
 pub var news: List<Remark> = []
 
-// The record as it stood when this game began.
-pub var record_to_beat = 0
+// The last record that this game set. Another tab may have beaten it since.
+var record_set: Int? = none
 
 pub live game = @round.game
+pub live holds_record = @record_set == records.best(@round.pace)
 
 // News is timed by the game's clock, so that a pause doesn't use it up.
 pub live is_news_fresh = @round.since_press < 4.0
@@ -33,7 +34,7 @@ pub live linked_lake = Lake.of(router.query("lake")?.to_int() else 0)
 pub fn start(pace: Pace) {
   @round = Round(@linked_lake else (1 + Random.below(last_lake)), pace)
   @news = []
-  @record_to_beat = records.best(pace)
+  @record_set = none
   resume()
 }
 
@@ -69,7 +70,8 @@ pub fn lay_mat() {
   sound.play_turn(outcome, @round.game)
 
   // A record is saved as it's set, so that closing the page doesn't lose it.
-  records.note(@round.pace, @round.game.seasons_kept())
+  seasons = @round.game.seasons_kept()
+  if records.note(@round.pace, seasons) { @record_set = seasons }
 }
 
 // This is apart from the sound and the saving, since a claim about a var can't reach past a port.

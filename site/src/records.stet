@@ -15,12 +15,19 @@ pub fn best(pace: Pace) -> Int {
   }
 }
 
-pub fn note(pace: Pace, seasons: Size) {
-  if seasons <= best(pace) { return }
+// Returns whether this beat the record.
+pub fn note(pace: Pace, seasons: Size) -> Bool {
+  if seasons <= best(pace) { return false }
 
   // Another tab may have just saved a better one.
   @records.change(it => match pace {
-    :gentle => it.gentle = max(it.gentle, seasons)
-    :lively => it.lively = max(it.lively, seasons)
+    :gentle => raise(edit it.gentle, seasons)
+    :lively => raise(edit it.lively, seasons)
   })
+}
+
+fn raise(edit record: Size, seasons: Size) -> Bool {
+  is_better = seasons > record
+  if is_better { record = seasons }
+  is_better
 }

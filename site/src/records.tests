@@ -22,6 +22,10 @@ test "a gentle game beats the gentle record, and leaves a higher lively one alon
   expect saved(tab) == `{"gentle":1,"lively":9}`
   lose(tab)
   expect best_shown(tab) == ["That's a new record!"]
+
+  tab.click("Play again")
+  lose(tab)
+  expect best_shown(tab) is [line] and line.starts_with("Your best at this pace is")
 }
 
 test "records that another tab sets in mid-game aren't overwritten" {

@@ -64,7 +64,7 @@ pub view Ending(game: Game) {
       <p>{@cause}</p>
       <h2>"{game.seasons_kept().with_noun("season", "seasons")} afloat"</h2>
       <p>"You laid {game.turn.with_noun("mat", "mats")} on lake {game.lake}."</p>
-      if game.seasons_kept() > play.record_to_beat {
+      if play.holds_record {
         <p class="best new">"That's a new record!"</p>
       } else if records.best(@pace) > 0 {
         <Best/>
