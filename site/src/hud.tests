@@ -1,6 +1,7 @@
-import test_tabs { BoundingBox, css }
+import test_tabs { BoundingBox, BrowserTab, css, wait }
 import ./picture/layout { Layout }
-import ./visits { play_first_season, playing }
+import ./rules/round { Round }
+import ./visits { lay_at, play_first_season, playing }
 
 with test_tabs
 
@@ -18,4 +19,52 @@ test "on a small phone, the news of a new season doesn't hide the sliding mat" {
   tab.resize(375, 553)
   expect tab.bounding_boxes(css(".news p")).map(box => box.overlaps(field(375, 553)))
     == [false, false]
+}
+
+// Phones both ways up, without their browsers' bars, and then larger windows.
+const windows = [
+  (320, 454), (360, 560), (375, 553), (390, 664), (568, 280), (640, 280), (667, 331), (844, 340),
+  (500, 700), (560, 521), (700, 421), (800, 600), (900, 552), (768, 1024), (1280, 600), (1920, 950),
+]
+
+// Each of these has to be in the window, and clear of the others. The lines of news are one block.
+fn expect_all_clear(tab: BrowserTab) {
+  for (width, height) in windows {
+    tab.resize(width, height)
+    var boxes = [".figures", ".tools", ".advice"].map(name => (name, tab.bounding_box(css(name))))
+    if tab.count(css(".news p")) > 0 {
+      for box in tab.bounding_boxes(css(".news p")) { boxes.push((".news p", box)) }
+    }
+
+    boxes.push(("the field", field(width, height)))
+    for (name, box) in boxes {
+      is_inside = box.x >= 0.0
+        and box.y >= 0.0
+        and box.x + box.width <= F64(width)
+        and box.y + box.height <= F64(height)
+      met = boxes.filter(it => it.0 != name and it.1.overlaps(box)).map(it => it.0)
+      expect (width, height, name, is_inside, met) == (width, height, name, true, [])
+    }
+  }
+
+  tab.resize(520, 320)
+}
+
+// On lake 16 the last of these brings the most news that a turn can, with each line at its longest.
+const eventful_game = [12, 0, 14, 9, 2, 13, 2, 17, 18, 17, 12, 0, 16, 12, 1]
+
+test "in any window, no words or buttons lie over the game or each other" {
+  set_time_limit(300s)
+  tab = playing(frame_rate: 10, address: "/?lake=16")
+  var round = Round(16, :lively)
+
+  // The first advice is the longest, and the second season has the longest name.
+  for turn, place in eventful_game {
+    if turn is 0 | 5 { expect_all_clear(tab) }
+    lay_at(tab, edit round, place)
+  }
+
+  wait(300ms)
+  expect tab.count(css(".news p")) == 4
+  expect_all_clear(tab)
 }
