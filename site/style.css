@@ -7,6 +7,7 @@
   --mist: #c5dae6;
   --night: #0b2238;
   --glass: rgb(9 28 48 / 0.74);
+  --tool: 2.6rem;
   --font-size: 16px;
   --font-heading: "Iowan Old Style", "Palatino Linotype", Palatino, Georgia, serif;
   background: var(--night);
@@ -30,14 +31,16 @@ canvas {
   touch-action: none;
 }
 
-/* A press on the figures goes through to the canvas, and lays the mat. */
+/* The figures and the news have only the sky above the sliding mat, so they shrink with the window.
+   A press on them goes through to the canvas, and lays the mat. */
 .top {
   position: absolute;
-  inset: 0.6rem 0.6rem auto;
-  display: flex;
+  inset: 0.6em 0.6em auto;
+  display: grid;
+  grid-template: "figures tools" auto "news news" 1fr / 1fr auto;
   align-items: start;
-  justify-content: space-between;
-  gap: 0.5rem;
+  gap: 0.3em 0.5em;
+  font-size: clamp(0.7rem, min(2.9vh, 1.8vw), 1rem);
   pointer-events: none;
 }
 
@@ -51,10 +54,23 @@ button:not(.primary, .link, .icon) { border-color: rgb(255 255 255 / 0.25); back
 
 canvas:focus { outline: none }
 
-.tools { display: flex; gap: 0.4rem; margin-inline-start: auto; pointer-events: auto }
-.tools button { width: 2.6rem; height: 2.6rem; border: 0; border-radius: 50%; background: var(--glass) }
+.tools { grid-area: tools; display: flex; gap: 0.4em; pointer-events: auto }
+
+.tools button {
+  width: var(--tool);
+  height: var(--tool);
+  border: 0;
+  border-radius: 50%;
+  background: var(--glass);
+}
+
 .tools button:hover { background: var(--night) }
 
-@media (max-width: 760px) and (orientation: portrait) {
+@media (max-width: 559px) and (orientation: portrait) {
+  .top { grid-template-areas: "figures tools" "news tools"; font-size: clamp(0.7rem, 2.3vh, 0.95rem) }
   .beside-figures { flex-direction: column }
+}
+
+@media (max-height: 420px), (max-width: 340px) {
+  .top { --tool: 2.25rem; top: 3px; row-gap: 2px }
 }

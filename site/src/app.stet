@@ -28,13 +28,14 @@ view Page() {
     <Stage/>
     match play.screen {
       :title => <screens.Title/>
-      :playing => <hud.Commentary/>
+      :playing => <hud.Advice/>
       :paused => if not @shows_help { <screens.Paused/> }
       :finished => <screens.Ending game={play.game}/>
     }
     <header class="top">
       if @is_in_game { <hud.Figures game={play.game}/> }
       <Tools/>
+      if play.screen == :playing { <hud.News/> }
     </header>
     if @shows_help { <Help on.close={close_help()}/> }
   </main>

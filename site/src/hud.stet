@@ -49,9 +49,7 @@ view Pips(filled: Int, total: Int, noun: Str) {
   </span>
 }
 
-pub view Commentary() {
-  live advice = words.advice(play.game)
-
+pub view News() {
   <div class="news" role="status">
     if play.is_news_fresh {
       for place, remark in play.news key (play.game.turn, place) {
@@ -59,6 +57,11 @@ pub view Commentary() {
       }
     }
   </div>
+}
+
+pub view Advice() {
+  live advice = words.advice(play.game)
+
   if not play.game.is_over() {
     <p class="advice tone-{@advice.tone.name}" aria-live="polite">{@advice.text}</p>
   }
