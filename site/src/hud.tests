@@ -1,4 +1,4 @@
-import test_tabs { BoundingBox, BrowserTab, css, wait }
+import test_tabs { BoundingBox, BrowserTab, css, open_tab, wait }
 import ./picture/layout { Layout }
 import ./rules/round { Round }
 import ./visits { lay_at, play_first_season, playing }
@@ -27,16 +27,12 @@ const windows = [
   (500, 700), (560, 521), (700, 421), (800, 600), (900, 552), (768, 1024), (1280, 600), (1920, 950),
 ]
 
-// Each of these has to be in the window, and clear of the others. The lines of news are one block.
-fn expect_all_clear(tab: BrowserTab) {
+// What these selectors match has to be in the window, and clear of what the others match.
+fn expect_clear(tab: BrowserTab, selectors: [Str], has_field: Bool = true) {
   for (width, height) in windows {
     tab.resize(width, height)
-    var boxes = [".figures", ".tools", ".advice"].map(name => (name, tab.bounding_box(css(name))))
-    if tab.count(css(".news p")) > 0 {
-      for box in tab.bounding_boxes(css(".news p")) { boxes.push((".news p", box)) }
-    }
-
-    boxes.push(("the field", field(width, height)))
+    var boxes = selectors.flat_map(name => tab.bounding_boxes(css(name)).map(box => (name, box)))
+    if has_field { boxes.push(("the field", field(width, height))) }
     for (name, box) in boxes {
       is_inside = box.x >= 0.0
         and box.y >= 0.0
@@ -60,11 +56,23 @@ test "in any window, no words or buttons lie over the game or each other" {
 
   // The first advice is the longest, and the second season has the longest name.
   for turn, place in eventful_game {
-    if turn is 0 | 5 { expect_all_clear(tab) }
+    if turn == 0 { expect_clear(tab, [".figures", ".tools", ".advice"]) }
+    if turn == 5 {
+      expect_clear(tab, [".figures", ".tools", ".advice", ".news p"])
+    }
+
     lay_at(tab, edit round, place)
   }
 
   wait(300ms)
   expect tab.count(css(".news p")) == 4
-  expect_all_clear(tab)
+  expect_clear(tab, [".figures", ".tools", ".advice", ".news p"])
+}
+
+test "in any window, the whole title shows, with a record and an invitation" {
+  set_time_limit(120s)
+  tab = open_tab("/?lake=9999")
+  tab.store(:local, "fresh-reeds-records", `{"gentle":0,"lively":12}`)
+  expect tab.count(css(".choices p")) == 2
+  expect_clear(tab, ["h1", "hgroup p", ".choices > *", ".tools"], has_field: false)
 }
