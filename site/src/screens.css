@@ -2,14 +2,15 @@
   position: absolute;
   inset: 0;
   display: grid;
-  grid-template-rows: 36% 1fr 25%;
+  grid-template-rows: minmax(min-content, 36%) 1fr minmax(min-content, 25%);
   place-items: center;
   padding-inline: 1rem;
   text-align: center;
 }
 
 h1 {
-  margin: 0;
+  width: fit-content;
+  margin: 0 auto;
   color: #fff6dc;
   font-size: clamp(2rem, min(10vw, 11vh), 5.5rem);
   line-height: 1.05;
@@ -27,7 +28,7 @@ hgroup p {
 }
 
 .choices, .buttons { display: flex; flex-wrap: wrap; align-items: center; gap: 0.6rem }
-.choices { grid-row: 3; justify-content: center; gap: 0.6rem 1rem }
+.choices { grid-row: 3; justify-content: center; gap: min(0.6rem, 1.4vh) 1rem; margin-bottom: 0.3rem }
 .choices p { flex-basis: 100%; margin: 0; color: var(--mist) }
 .big { height: 3.2rem; padding-inline: 3rem; border-radius: 1.6rem; font-size: 1.3rem; font-weight: 700 }
 
@@ -62,6 +63,11 @@ hgroup p {
 .summary .link { justify-self: start }
 .summary .notice { min-height: 1.3rem; font-size: 0.85rem; user-select: text; -webkit-user-select: text }
 .summary .buttons { margin-top: 0.6rem }
+
+/* Here the name is too wide to go beside the buttons. */
+@media (max-width: 760px) and (min-height: 421px) {
+  hgroup { margin-top: 3.2rem }
+}
 
 @media (max-width: 640px) {
   .ending { top: 3.2rem; max-height: calc(100% - 4rem); gap: 0.4rem; padding: 1.2rem }
