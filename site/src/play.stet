@@ -46,6 +46,11 @@ pub fn resume() {
 
 pub fn pause() {
   claim identical(@round, old @round)
+  claim if old @screen == :playing and not @round.game.is_over() {
+    @screen == :paused
+  } else {
+    @screen == old @screen
+  }
 
   if @screen == :playing and not @round.game.is_over() { @screen = :paused }
 }
@@ -58,6 +63,13 @@ pub fn show_title() {
 pub fn tick(seconds: F64) {
   claim identical(@round.game, old @round.game)
   claim if old @screen == :paused { identical(@round, old @round) }
+
+  // Time changes the screen only to show the ending, once the game is lost and has settled.
+  claim if old @screen == :playing and @round.game.is_over() and @round.is_settled() {
+    @screen == :finished
+  } else {
+    @screen == old @screen
+  }
 
   if @screen != :playing and @screen != :finished { return }
   @round.advance(seconds)
