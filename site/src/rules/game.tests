@@ -1,8 +1,13 @@
 import ./players
 
+type IllegalMove { left: Int }
+
 fn played(lefts: [Int]) -> Game {
   var game = Game(1)
-  for left in lefts { _ = game.play(left) }
+  for left in lefts {
+    if game.is_over() or not (0 <= left <= columns - game.mat_width()) { fail IllegalMove { left } }
+    _ = game.play(left)
+  }
 
   game
 }
