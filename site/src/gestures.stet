@@ -32,8 +32,10 @@ pub fn watch() {
   }, capture: true)
 
   // A click that's made by a key has no count, and no press of its own.
-  document.on_click(event => if @is_stray and event.detail > 0 { drop(event) }, capture: true)
-  document.on_mousedown(event => if @is_stray { drop(event) }, capture: true)
+  document.on_click(event => {
+    if @is_stray and event.detail > 0 { drop(event) }
+    @is_stray = false
+  }, capture: true)
 }
 
 // A press is stray if it's the second of a double click, and has met something that the first

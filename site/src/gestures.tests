@@ -21,6 +21,14 @@ test "a later click in the same place lays the mat" {
   expect mats_laid(tab) == "1 of 5 mats laid this season"
 }
 
+test "after a double click on Pause, Space resumes" {
+  tab = showing(:playing)
+  tab.double_click("Pause")
+  expect tab.is_visible("Resume")
+  tab.press("space")
+  expect not tab.is_visible("Resume") and mats_laid(tab) == "0 of 5 mats laid this season"
+}
+
 type Scene = title | playing | paused | help | ending
 
 fn showing(scene: Scene) -> BrowserTab {
@@ -85,7 +93,7 @@ test "holding Escape leaves the game paused" {
 test "on any screen, a key that's held down does no more than it did at first" {
   set_time_limit(120s)
   tab = showing(each(Scene.all))
-  key = each("enter", "escape", "space")
+  key = each("enter", "escape", "space", "m")
 
   // Enter acts on whichever button has the focus.
   if key == "enter" {
