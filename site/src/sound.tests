@@ -13,3 +13,8 @@ test "each mend in a run is higher, a loss falls, and a quiet turn has no tune" 
   expect last_tune([15]) == [3, 1]
   expect last_tune([14, 6, 10]).is_empty()
 }
+
+test "an edge that rots away has the tune of a loss, even as a season ends" {
+  expect last_tune([10, 8, 10, 10, 9, 10, 10, 10]) == [3, 1]
+  expect last_tune([14, 6, 10, 10, 6]) == [3, 1]
+}

@@ -22,6 +22,24 @@ test "a mend, a quiet turn and a miss are each told as they were" {
   expect said_after([7, 8, 18]).0 == ["That mat overlapped nothing that lasted, and floats off."]
 }
 
+test "an edge that rots away is told, with the columns that it took" {
+  expect said_after([14, 6, 10, 10, 6]).0 == [
+    "The edge rots away: 1 column lost.",
+    "A new family moves in!",
+    "The dry season: short reeds, but slow rot.",
+  ]
+  expect said_after([10, 8, 10, 10, 9, 10, 10, 10]).0 == ["The edge rots away: 2 columns lost."]
+}
+
+test "a mat that floats off doesn't hide an edge that rots away" {
+  expect said_after([6]).0 == ["A section drifts away."]
+  expect said_after([6, 9, 9, 9, 17]).0 == [
+    "That mat floats off, and the edge rots away: 1 column lost.",
+    "No room: the new family turns back.",
+    "The dry season: short reeds, but slow rot.",
+  ]
+}
+
 test "the player is told how much room a new family needs, and when" {
   expect said_after([15]).1 == "A family arrives in 4 mats. Widen the island by 2 columns."
   expect said_after([15, 6, 6, 6]).1
