@@ -1,3 +1,6 @@
+import ./rules/game { Lake }
+import ./rules/mat { columns }
+
 fn last_tune(lefts: [Int]) -> List<Int> {
   var game = Game(1), notes = List<Int>()
   for left in lefts {
@@ -17,4 +20,22 @@ test "each mend in a run is higher, a loss falls, and a quiet turn has no tune" 
 test "an edge that rots away has the tune of a loss, even as a season ends" {
   expect last_tune([10, 8, 10, 10, 9, 10, 10, 10]) == [3, 1]
   expect last_tune([14, 6, 10, 10, 6]) == [3, 1]
+}
+
+test "in any game, the tune falls just when ground, a mat or a family is lost" (
+  lake: Lake,
+  places: List<u8>,
+) {
+  var game = Game(lake)
+  for place in places {
+    if game.is_over() { return }
+    before = copy game
+    outcome = game.play(Int(place) % (columns - game.mat_width() + 1))
+    is_loss = not game.island.ground.contains(before.island.ground)
+      or not game.island.mats.has(outcome.change.laid)
+      or game.families_lost > before.families_lost
+
+    notes = tune(outcome, game)
+    expect (notes.size > 1 and notes[0] > notes[notes.size - 1]) == is_loss
+  }
 }

@@ -87,3 +87,25 @@ test "in any game, the description lists just the seams that a mat has to cross"
     expect game.island.ground.contains(ground) == is_covered
   }
 }
+
+test "in any game, the news begins with lost ground just when some is lost, and counts it right" (
+  lake: Lake,
+  places: List<u8>,
+) {
+  var game = Game(lake)
+  for place in places {
+    if game.is_over() { return }
+    before = game.island.ground
+    outcome = game.play(Int(place) % (columns - game.mat_width() + 1))
+    lost = List
+      .filled_by(columns, column => before.covers(column) and not game.island.ground.covers(column))
+      .count(it => it)
+
+    headline = news(outcome, game).first() else Remark { text: "" }
+    expect (headline.tone == :bad and headline.text.contains(" away")) == (lost > 0)
+    if headline.text.contains("rots away") {
+      expect headline.text.cut_text(": ").1 == "{lost.with_noun("column", "columns")} lost."
+      expect headline.text.contains("floats off") == not outcome.change.drifted.is_empty()
+    }
+  }
+}
