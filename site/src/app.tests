@@ -43,8 +43,12 @@ test "a well played season brings a family and the dry season" {
   play_first_season(tab)
   expect figures(tab) == ["Dry season", "1", "16 need 12", "0 of 3", ""]
   expect tab.attribute(css("#mends .pips"), "aria-label") == "2 of 3 mends"
-  expect tab.texts(css(".news p"))
-    == ["A new family moves in!", "The dry season: short reeds, but slow rot."]
+  expect tab.texts(css(".news p")) == [
+    "The edge rots away: 1 column lost.",
+    "A new family moves in!",
+    "The dry season: short reeds, but slow rot.",
+  ]
+  expect tab.texts(css(".news .tone-bad")) == ["The edge rots away: 1 column lost."]
 }
 
 test "a double click, a held key and a right click lay one mat between them" {

@@ -18,7 +18,7 @@ test "on a small phone, the news of a new season doesn't hide the sliding mat" {
   play_first_season(tab)
   tab.resize(375, 553)
   expect tab.bounding_boxes(css(".news p")).map(box => box.overlaps(field(375, 553)))
-    == [false, false]
+    == [false, false, false]
 }
 
 // Phones both ways up, without their browsers' bars, and then larger windows.

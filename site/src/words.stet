@@ -17,6 +17,13 @@ table forecast(season: Season) -> Str {
 
 // What came of a turn, where `game` is as the turn left it.
 pub fn news(outcome: Outcome, game: Game) -> List<Remark> {
+  // Whenever ground is lost, the news begins by saying that it went away, in the color of a loss.
+  claim if outcome.columns_lost > 0 {
+    result.size > 0
+      and result[0].tone == :bad
+      and (result[0].text.contains("drifts away") or result[0].text.contains("edge rots away"))
+  }
+
   var remarks = List<Remark>()
   if island_news(outcome, game) is some(remark) { remarks.push(remark) }
   if not outcome.departed.is_empty() {
@@ -42,11 +49,22 @@ fn island_news(outcome: Outcome, game: Game) -> Remark? {
     return Remark { text: "Nothing holds the stake. The island drifts away.", tone: :bad }
   }
 
+  lost = outcome.columns_lost.with_noun("column", "columns")
   if change.drifted == [change.laid] {
-    return Remark { text: "That mat overlapped nothing that lasted, and floats off.", tone: :bad }
+    text = if outcome.columns_lost > 0 {
+      "That mat floats off, and the edge rots away: {lost} lost."
+    } else {
+      "That mat overlapped nothing that lasted, and floats off."
+    }
+
+    return Remark { text, tone: :bad }
   }
 
   if not change.drifted.is_empty() { return Remark { text: "A section drifts away.", tone: :bad } }
+  if outcome.columns_lost > 0 {
+    return Remark { text: "The edge rots away: {lost} lost.", tone: :bad }
+  }
+
   if not outcome.is_mend { return none }
   Remark {
     text: if game.has_long_mat() { "Mended! You've earned a long mat." } else { "Mended!" },

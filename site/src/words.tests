@@ -44,8 +44,11 @@ test "the player is told how much room a new family needs, and when" {
   expect said_after([15]).1 == "A family arrives in 4 mats. Widen the island by 2 columns."
   expect said_after([15, 6, 6, 6]).1
     == "A family arrives after this mat. Widen the island by 2 columns."
-  expect said_after([15, 6, 6, 6, 6]).0
-    == ["No room: the new family turns back.", "The dry season: short reeds, but slow rot."]
+  expect said_after([15, 6, 6, 6, 6]).0 == [
+    "The edge rots away: 1 column lost.",
+    "No room: the new family turns back.",
+    "The dry season: short reeds, but slow rot.",
+  ]
 }
 
 test "a bare stake is warned of a turn ahead" {

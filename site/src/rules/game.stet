@@ -47,7 +47,13 @@ pub type Game {
 pub type Arrival = nobody | settled(family: Int) | turned_away(family: Int)
 
 // What happened in one turn. It's a mend if seams were parting, and no ground was lost.
-pub data Outcome { change: Change, is_mend: Bool, departed: List<House>, arrival: Arrival }
+pub data Outcome {
+  change: Change,
+  columns_lost: Int,
+  is_mend: Bool,
+  departed: List<House>,
+  arrival: Arrival,
+}
 
 pub fn Game.new(lake: Lake) -> Game {
   claim result.lake == lake and result.turn == 0
@@ -136,6 +142,10 @@ pub fn Game.play(edit self, left: Int) -> Outcome {
     if warnings.safe_ground(old @island).covers(column) { @island.ground.covers(column) }
   }
 
+  // The columns that are counted lost are those that had ground, and now have none.
+  claim result.columns_lost == (old @island.ground).width_outside(@island.ground)
+  claim (result.columns_lost > 0) == not is_heeded
+
   // The next turn's red seams are just the amber ones that the mat missed, and that haven't
   // drifted.
   claim every seam in @island.ground.left + 1..@island.ground.right {
@@ -189,6 +199,7 @@ pub fn Game.play(edit self, left: Int) -> Outcome {
   spec before = @island
   change = @island.lay(span, @wear())
   proof warnings.come_true(before, change, before.unmarked() + [change.laid], old @wear(), @island)
+  columns_lost = ground_before.width_outside(@island.ground)
   is_mend = was_parting and @island.ground.contains(ground_before)
   @mends = if not change.drifted.is_empty() { 0 } else if is_mend { mends + 1 } else { mends }
   @turn += 1
@@ -196,7 +207,7 @@ pub fn Game.play(edit self, left: Int) -> Outcome {
   departed = village.resettle(edit @houses, @island.ground)
   @families_lost += departed.size
   arrival = if is_arrival_due and not @is_over() { @receive_family() } else { Arrival.nobody }
-  Outcome { change, is_mend, departed, arrival }
+  Outcome { change, columns_lost, is_mend, departed, arrival }
 }
 
 // The game that `play` would leave, and what it would return, for claims to compare with.

@@ -27,5 +27,22 @@ pub fn Span.overlaps(self, other: Span) -> Bool {
   @covers(shared) and other.covers(shared)
 }
 
+// How many of this span's columns the other doesn't cover.
+pub fn Span.width_outside(self, other: Span) -> Int {
+  claim result
+    == range_list(0, columns).count(column => @covers(column) and not other.covers(column))
+
+  proof counts_outside(self, other, columns)
+  @width() - max(min(@right, other.right) - max(@left, other.left), 0)
+}
+
+proof fn counts_outside(span: Span, other: Span, end: Size) {
+  spec right = min(span.right, end)
+  claim range_list(0, end).count(column => span.covers(column) and not other.covers(column))
+    == max(right - span.left, 0) - max(min(right, other.right) - max(span.left, other.left), 0)
+
+  if end > 0 { counts_outside(span, other, end - 1) }
+}
+
 // A mat never changes once it's laid. Its age is read from `laid_at`, on its island's clock.
 pub data Mat { span: Span, laid_at: Int } where span.left < span.right
