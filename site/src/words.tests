@@ -51,6 +51,17 @@ test "the player is told how much room a new family needs, and when" {
   ]
 }
 
+test "a red seam and a family with no room are both advised of" {
+  expect said_after([16]).1
+    == "Cover the red seam, and widen by 2 columns for the family due in 4 mats."
+  expect said_after([6, 9, 9, 9]).1
+    == "Cover the red seam, and widen by 1 column for the family due after this mat."
+  expect said_after([10, 8, 10, 10, 9, 10, 10, 10, 10, 10, 10]).1
+    == "Cover the red seam, and widen by 2 columns for the family due in 4 mats."
+  expect said_after([11, 8, 10, 10, 9, 10, 10, 10, 10, 10, 10]).1
+    == "Cover the 2 red seams, and widen by 1 column for the family due in 4 mats."
+}
+
 test "a bare stake is warned of a turn ahead" {
   var game = Game(1)
   _ = game.play(7)
