@@ -1,6 +1,6 @@
 // What the page says about a game.
 import ./rules/game { Game, Outcome, losses_allowed }
-import ./rules/mat { anchor }
+import ./rules/mat { anchor, columns }
 import ./rules/seasons { Season }
 import ./rules/warnings
 
@@ -85,6 +85,16 @@ pub fn description(game: Game) -> Text {
 
 // The most pressing thing to do with this turn's mat.
 pub fn advice(game: Game) -> Remark {
+  // Whenever a seam is red, the advice speaks of it, unless the stake is about to be bare.
+  claim if any seam in 0..columns {
+    game.island.ground.crosses(seam) and game.hold_of(seam) == :parting
+  } {
+    result.text.contains("red seam")
+      or (result.text.contains("Cover the stake") and every mat in game.island.mats {
+        not mat.span.covers(anchor) or game.island.is_marked(mat)
+      })
+  }
+
   island = game.island
   parting = warnings.parting_seams(island)
   shortfall = game.columns_needed() - island.ground.width()

@@ -1,5 +1,4 @@
 import ./rules/game { Lake }
-import ./rules/mat { columns }
 
 // The news of the last of these turns, and the advice for the next.
 fn said_after(lefts: [Int]) -> (List<Text>, Text) {
