@@ -114,8 +114,14 @@ pub fn advice(game: Game) -> Remark {
   if shortfall > 0 {
     turns = seasons.turns_left(game.turn)
     when = if turns == 1 { "after this mat" } else { "in {turns} mats" }
+    needed = shortfall.with_noun("column", "columns")
     return Remark {
-      text: "A family arrives {when}. Widen the island by {shortfall.with_noun("column", "columns")}.",
+      text: match parting.size {
+        0 => "A family arrives {when}. Widen the island by {needed}."
+        1 => "Cover the red seam, and widen by {needed} for the family due {when}."
+        else =>
+          "Cover the {parting.size} red seams, and widen by {needed} for the family due {when}."
+      },
     }
   }
 

@@ -40,8 +40,8 @@ test "a mat that floats off doesn't hide an edge that rots away" {
 }
 
 test "the player is told how much room a new family needs, and when" {
-  expect said_after([15]).1 == "A family arrives in 4 mats. Widen the island by 2 columns."
-  expect said_after([15, 6, 6, 6]).1
+  expect said_after([6]).1 == "A family arrives in 4 mats. Widen the island by 2 columns."
+  expect said_after([15, 6, 6, 5]).1
     == "A family arrives after this mat. Widen the island by 2 columns."
   expect said_after([15, 6, 6, 6, 6]).0 == [
     "The edge rots away: 1 column lost.",
@@ -51,10 +51,10 @@ test "the player is told how much room a new family needs, and when" {
 }
 
 test "a red seam and a family with no room are both advised of" {
-  expect said_after([16]).1
+  expect said_after([each(15, 16)]).1
     == "Cover the red seam, and widen by 2 columns for the family due in 4 mats."
-  expect said_after([6, 9, 9, 9]).1
-    == "Cover the red seam, and widen by 1 column for the family due after this mat."
+  expect said_after([15, 6, 6, 6]).1
+    == "Cover the red seam, and widen by 2 columns for the family due after this mat."
   expect said_after([10, 8, 10, 10, 9, 10, 10, 10, 10, 10, 10]).1
     == "Cover the red seam, and widen by 2 columns for the family due in 4 mats."
   expect said_after([11, 8, 10, 10, 9, 10, 10, 10, 10, 10, 10]).1
@@ -86,11 +86,10 @@ test "in any game, the description lists just the seams that a mat has to cross"
     listed = description(game).cut_text("About to open after column ").1 else ""
     seams = listed.replace(".", "").split(',').list().filter_map(it => it.trim().to_int())
     advised = advice(game).text
-    if advised.starts_with("No seam") { expect seams.is_empty() }
+    if advised.starts_with("No seam") or advised.starts_with("A family") { expect seams.is_empty() }
     if advised.starts_with("Cover the") {
-      expect advised.contains(
-        if seams.size == 1 { "the red seam." } else { "the {seams.size} red seams" }
-      )
+      named = if seams.size == 1 { "the red seam" } else { "the {seams.size} red seams" }
+      expect advised.starts_with("Cover {named}.") or advised.starts_with("Cover {named},")
     }
 
     ground = game.island.ground
