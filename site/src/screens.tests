@@ -72,6 +72,19 @@ test "a link deals its own lake's mats, and the friend's link names that lake" {
   expect (tab.copied() else "").ends_with("/?lake=42")
 }
 
+fn chosen_pace(tab: BrowserTab) -> List<Text> { tab.texts(css(`.segmented [aria-pressed="true"]`)) }
+
+test "a gentle score challenges a friend at the gentle pace" {
+  set_time_limit(120s)
+  tab = playing(pace: :gentle)
+  lose(tab)
+  tab.click("Challenge a friend")
+  expect (tab.copied() else "").ends_with("/?lake=1&pace=gentle")
+  tab.visit("/?lake=1&pace=gentle")
+  expect chosen_pace(tab) == ["Gentle"]
+  expect tab.is_visible("You've been invited to lake 1, at the gentle pace.")
+}
+
 fn lake_of_lost_game(tab: BrowserTab) -> Text {
   lose(tab)
   [line] = tab.texts(css(".summary p")).filter(it => it.starts_with("You laid")) else {

@@ -1,6 +1,7 @@
 // Steps that the page tests share.
 import test_tabs { BrowserTab, css, open_tab, wait }
 import ./rules/round { Round }
+import ./rules/slide { Pace }
 
 // Lake 1 deals mats that are 8, 6, 7, 6 and 7 columns wide. In the first year's calm seasons they
 // slide at 7 columns a second, from the left on the first turn and then from each side in turn.
@@ -10,10 +11,12 @@ pub fn playing(
   height: Int = 320,
   frame_rate: Int = 30,
   address: Str = "/?lake=1",
+  pace: Pace = :lively,
 ) -> BrowserTab {
   tab = open_tab(address)
   tab.resize(width, height)
   tab.set_frame_rate(frame_rate)
+  if pace != :lively { tab.click(pace.title) }
   tab.click("Start")
   tab
 }
