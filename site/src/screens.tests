@@ -1,4 +1,5 @@
 import test_tabs { BrowserTab, css, open_tab, wait }
+import ./rules/slide { Pace }
 import ./visits { lose, play_first_season, playing }
 
 with test_tabs
@@ -83,6 +84,26 @@ test "a gentle score challenges a friend at the gentle pace" {
   tab.visit("/?lake=1&pace=gentle")
   expect chosen_pace(tab) == ["Gentle"]
   expect tab.is_visible("You've been invited to lake 1, at the gentle pace.")
+}
+
+test "at any pace, a friend who follows the link and presses the same way gets the same game" {
+  set_time_limit(120s)
+  played_at = each(Pace.all)
+  tab = playing(address: "/", pace: played_at)
+  mine = game_with_a_late_first_mat(tab)
+  tab.click("Challenge a friend")
+  message = tab.copied() else ""
+  tab.close()
+
+  friend = playing(address: "/?{message.cut_text("/?").1 else ""}", browser: "friend")
+  expect game_with_a_late_first_mat(friend) == mine
+  expect message.contains(" at the {played_at.name} pace. ")
+}
+
+// Where that mat lands depends on the pace.
+fn game_with_a_late_first_mat(tab: BrowserTab) -> (Text, List<Text?>) {
+  wait(1s)
+  (lake_of_lost_game(tab), thread(tab, 1, "laid"))
 }
 
 fn lake_of_lost_game(tab: BrowserTab) -> Text {

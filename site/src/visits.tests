@@ -12,8 +12,9 @@ pub fn playing(
   frame_rate: Int = 30,
   address: Str = "/?lake=1",
   pace: Pace = :lively,
+  browser: Str = "tab",
 ) -> BrowserTab {
-  tab = open_tab(address)
+  tab = open_tab(address, browser: browser)
   tab.resize(width, height)
   tab.set_frame_rate(frame_rate)
   if pace != :lively { tab.click(pace.title) }
