@@ -71,7 +71,7 @@ test "in any window, no words or buttons lie over the game or each other" {
 
 test "in any window, the whole title shows, with a record and an invitation" {
   set_time_limit(120s)
-  tab = open_tab("/?lake=9999")
+  tab = open_tab("/?lake=9999&pace=lively")
   tab.store(:local, "fresh-reeds-records", `{"gentle":0,"lively":12}`)
   expect tab.count(css(".choices p")) == 2
   expect_clear(tab, ["h1", "hgroup p", ".choices > *", ".tools"], has_field: false)

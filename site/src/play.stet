@@ -28,8 +28,9 @@ pub live is_news_fresh = @round.since_press < 4.0
 // Someone who's still pressing Space as the game ends shouldn't skip its summary by accident.
 pub live has_ending_sunk_in = @round.since_press > 3.0
 
-// An address such as ?lake=42 deals the same mats every time.
+// An address such as ?lake=42&pace=gentle deals the same mats every time, and suggests a pace.
 pub live linked_lake = Lake.of(router.query("lake")?.to_int() else 0)
+pub live linked_pace = Pace.from_name(router.query("pace") else "")
 
 pub fn start(pace: Pace) {
   @round = Round(@linked_lake else (1 + Random.below(last_lake)), pace)

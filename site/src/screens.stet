@@ -7,7 +7,7 @@ import ./records
 import ./rules/slide { Pace }
 import ./tapestry { Tapestry }
 
-var pace = Pace.lively
+var pace = play.linked_pace else Pace.lively
 
 pub view Title() {
   <section class="title">
@@ -23,9 +23,19 @@ pub view Title() {
         }
       </div>
       if records.best(@pace) > 0 { <Best/> }
-      if play.linked_lake is some(lake) { <p>"You've been invited to lake {lake}."</p> }
+      <Invitation/>
     </div>
   </section>
+}
+
+view Invitation() {
+  lake = play.linked_lake else return
+
+  if play.linked_pace is some(linked) {
+    <p>"You've been invited to lake {lake}, at the {linked.name} pace."</p>
+  } else {
+    <p>"You've been invited to lake {lake}."</p>
+  }
 }
 
 view Best() {
@@ -81,14 +91,17 @@ pub view Ending(game: Game) {
   </section>
 }
 
-// Copies a link that deals a friend the same mats.
+// Copies a link that deals a friend the same mats, at the same pace.
 view Challenge(game: Game) {
   var notice = ""
 
   fn copy_link() {
-    link = "{window.location.origin}{window.location.pathname}?lake={game.lake}"
+    played_at = play.round.pace.name
+    link = "{window.location.origin}{window.location.pathname}?lake={game.lake}&pace={played_at}"
     lasted = game.seasons_kept().with_noun("season", "seasons")
-    is_copied = await Clipboard.write("I kept my reed island afloat for {lasted}. Can you? {link}")
+    is_copied = await Clipboard.write(
+      "I kept my reed island afloat for {lasted} at the {played_at} pace. Can you? {link}"
+    )
     @notice = if is_copied {
       "Copied. The link deals the same mats."
     } else {

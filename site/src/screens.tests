@@ -28,8 +28,11 @@ test "beating the record is announced, and the friend's link has the score and t
 
   tab.click("Challenge a friend")
   message = tab.copied() else ""
-  expect message.starts_with("I kept my reed island afloat for 3 seasons. Can you? http")
-  expect message.ends_with("/?lake=1") and tab.is_visible("Copied. The link deals the same mats.")
+  expect message.starts_with(
+    "I kept my reed island afloat for 3 seasons at the lively pace. Can you? http"
+  )
+  expect message.ends_with("/?lake=1&pace=lively")
+  expect tab.is_visible("Copied. The link deals the same mats.")
 }
 
 test "a worse game leaves the record alone" {
@@ -70,7 +73,7 @@ test "a link deals its own lake's mats, and the friend's link names that lake" {
   lose(tab)
   expect [1, 2, 3].map(turn => thread(tab, turn, "laid")[1]) == ["6", "8", "7"]
   tab.click("Challenge a friend")
-  expect (tab.copied() else "").ends_with("/?lake=42")
+  expect (tab.copied() else "").ends_with("/?lake=42&pace=lively")
 }
 
 fn chosen_pace(tab: BrowserTab) -> List<Text> { tab.texts(css(`.segmented [aria-pressed="true"]`)) }
@@ -84,6 +87,24 @@ test "a gentle score challenges a friend at the gentle pace" {
   tab.visit("/?lake=1&pace=gentle")
   expect chosen_pace(tab) == ["Gentle"]
   expect tab.is_visible("You've been invited to lake 1, at the gentle pace.")
+}
+
+test "a link with no pace, or an unknown one, invites to the lake alone" {
+  tab = open_tab(each("/?lake=1", "/?lake=1&pace=fast", "/?lake=1&pace="))
+  expect chosen_pace(tab) == ["Lively"] and tab.is_visible("You've been invited to lake 1.")
+}
+
+test "the friend can change the pace, and Play again stays on the linked lake" {
+  set_time_limit(120s)
+  tab = open_tab("/?lake=42&pace=gentle")
+  tab.resize(520, 320)
+  tab.click("Lively")
+  tab.click("Start")
+  lose(tab)
+  tab.click("Play again")
+  lose(tab)
+  tab.click("Challenge a friend")
+  expect (tab.copied() else "").ends_with("/?lake=42&pace=lively")
 }
 
 test "at any pace, a friend who follows the link and presses the same way gets the same game" {
