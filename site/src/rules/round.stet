@@ -1,6 +1,6 @@
 // A game as it runs in time: a mat slides, a press lays it, and the island settles before the next.
 import ./game { Game, Lake, Outcome }
-import ./mat { Span }
+import ./mat { Span, columns }
 import ./slide { Pace }
 
 // A turn that's been played, with the game as it stood before, so that it can be shown happening.
@@ -20,11 +20,50 @@ pub type Round {
   claim every method except [press] { identical(@game, old @game) }
   claim every method { @pace == old @pace }
   claim @history.size == @game.turn
+  // The game and its history follow from the lake and where the mats were laid, and nothing else.
+  claim game_after(@game.lake, places_in(@history)) == @game
+  claim every turn in 0..@history.size {
+    is_row_of(@history[turn], @game.lake, places_in(@history)[..turn + 1])
+  }
 
 pub fn Round.new(lake: Lake, pace: Pace) -> Round {
   claim result.game == Game(lake) and result.pace == pace
 
   Round { game: Game(lake), pace }
+}
+
+// The round in which mats were laid at these places, with its next mat just setting off. Returns
+// none if one of them couldn't have been laid.
+pub fn Round.replay(lake: Lake, pace: Pace, places: [Int]) -> Round? {
+  claim result?.game == game_after(lake, places)
+  claim if result is some(round) {
+    round.game.lake == lake
+      and round.pace == pace
+      and round.places() == places
+      and round.last is none
+      and round.since_press == 0.0
+  }
+
+  var game = Game(lake), history = List<Row>()
+  for turn, left in places {
+    invariant game_after(lake, places[..turn]) == game and game.lake == lake and game.turn == turn
+    invariant places_in(history) == places[..turn]
+    invariant every i in 0..turn { is_row_of(history[i], lake, places[..i + 1]) }
+
+    if game.is_over() or not (0 <= left <= columns - game.mat_width()) { return none }
+    before = game.island.ground
+    outcome = game.play(left)
+    history.push(Row { before, after: game.island.ground, laid: outcome.change.laid.span })
+  }
+
+  Round { game, pace, history }
+}
+
+// The column at which each mat's left end was laid, from the first turn on.
+pub fn Round.places(self) -> List<Int> {
+  claim result == places_in(@history)
+
+  @history.map(row => Int(row.laid.left))
 }
 
 // Only the mat moves with time. Nothing rots while the player waits.
@@ -91,6 +130,36 @@ pub fn Round.press(edit self) -> Outcome? {
   @last = Played { before, outcome, released_at }
   @since_press = 0.0
   outcome
+}
+
+spec fn places_in(history: [Row]) -> [Int] { history.map(row => Int(row.laid.left)) }
+
+// The game that comes of laying mats at these places, if the rules allow each of them.
+pub spec fn game_after(lake: Lake, places: [Int]) -> Game? {
+  if places.is_empty() { return first_game(lake) }
+  next_game(try game_after(lake, places[..places.size - 1]), places[places.size - 1])
+}
+
+// These two are optional, which lets a spec call them with no proof that they return.
+fn first_game(lake: Lake) -> Game? { Game(lake) }
+
+fn next_game(game: Game, left: Int) -> Game? {
+  if game.is_over() or left < 0 or left > columns - game.mat_width() { return none }
+  game.after(left).0
+}
+
+// Whether this is the row of the last of these turns.
+spec fn is_row_of(row: Row, lake: Lake, places: [Int]) -> Bool {
+  places.size > 0
+    and game_after(lake, places[..places.size - 1]) is some(before)
+    and game_after(lake, places) is some(after)
+    and (row.before, row.after) == (before.island.ground, after.island.ground)
+    and row.laid.right == row.laid.left + before.mat_width()
+}
+
+pub proof fn a_replay_is_the_same_game(round: Round) {
+  claim Round.replay(round.game.lake, round.pace, round.places()) is some(again)
+    and (again.game, again.pace, again.history) == (round.game, round.pace, round.history)
 }
 
 // A claim about the page's var needs an example, to show that a Round can meet its type's claims.

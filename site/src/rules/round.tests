@@ -1,3 +1,5 @@
+import ./players
+
 // On lake 1 the first mat is 8 columns wide, and the second is 6.
 fn after(seconds: F64, pace: Pace = :lively) -> Round {
   var round = Round(1, pace)
@@ -50,4 +52,27 @@ test "in any season the mat stays on the lake, and can be laid anywhere on it" (
     expect places.size == 26 - round.game.mat_width()
     _ = round.press()
   }
+}
+
+test "a replay of any game is that game, with its next mat at the lake's edge" (
+  lake: Lake,
+  pace: Pace,
+  places: List<u8>,
+) {
+  var round = Round(lake, pace)
+  for place in places {
+    if not round.game.is_over() { players.press_at(edit round, place) }
+  }
+
+  again = Round.replay(lake, pace, round.places()) else panic("a real game was refused")
+  expect (again.game, again.pace, again.history) == (round.game, round.pace, round.history)
+  expect again.is_sliding() == not round.game.is_over()
+  expect if round.game.turn % 2 == 0 { again.aim().left == 0 } else { again.aim().right == 25 }
+}
+
+test "a replay refuses a mat that's outside the lake, or laid after the game was lost" {
+  expect Round.replay(1, :lively, [17, 19]) is not none
+  expect Round.replay(1, :lively, [each(-1, 18, Int.max_value())]) is none
+  expect Round.replay(1, :lively, [0, 0, 14, 19, 0, 0, 14, 14, 0]) is not none
+  expect Round.replay(1, :lively, [0, 0, 14, 19, 0, 0, 14, 14, 0, 10]) is none
 }
