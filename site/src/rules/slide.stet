@@ -1,4 +1,5 @@
 // How the next mat moves to and fro above the island.
+import json { Json }
 import ./game { Game }
 import ./mat { columns }
 import ./seasons
@@ -7,6 +8,8 @@ pub table Pace | title: Str | factor: F64 {
   gentle       | "Gentle"   | 0.55
   lively       | "Lively"   | 1.0
 }
+
+Pace is Json
 
 // Where the mat's left end is, in columns. Mats set off from each side of the lake in turn.
 pub fn position(game: Game, pace: Pace, seconds: F64) -> F64 {
