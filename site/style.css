@@ -48,7 +48,7 @@ h2 { font-family: var(--font-heading) }
 
 dialog { background: var(--night) }
 
-.segmented button, .buttons button:not(.primary) { border-color: rgb(255 255 255 / 0.25); background: #1a3c5a }
+.segmented button, .second, .buttons button:not(.primary) { border-color: rgb(255 255 255 / 0.25); background: #1a3c5a }
 .segmented { background: var(--glass) }
 .segmented button[aria-pressed="false"] { border-color: transparent; background: none; color: var(--mist) }
 

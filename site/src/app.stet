@@ -3,6 +3,8 @@ import icons { Icon }
 import ./gestures
 import ./help { Help }
 import ./hud
+import ./keeping
+import ./rules/kept { Kept }
 import ./keys
 import ./play
 import ./rules/round { Round }
@@ -10,14 +12,21 @@ import ./screens
 import ./sound
 import ./stage { Stage }
 
-// The game changes only by a new start, or by a press of the player's. These cover every handler
-// and task, and `Round` claims that its other methods leave the game alone.
+// The game changes only by a new start, by Continue, or by a press of the player's. These cover
+// every handler and task, and `Round` claims that its other methods leave the game alone.
 claim never uses Round.new except [play.start]
+claim never uses Round.replay except [Kept.round]
 claim never uses play.start except [screens.Title, screens.Ending]
-claim never uses play.show_title except [screens.Paused, screens.Ending]
+claim never uses play.continue_kept except [screens.Title]
+claim never uses play.give_up except [screens.Paused]
+claim never uses play.show_title except [play.give_up, screens.Ending]
 claim never uses Round.press except [play.press]
 claim never uses play.press except [play.lay_mat]
 claim never uses play.lay_mat except [keys.press, stage.press]
+
+// The kept game changes only as a mat is laid, or a game is given up.
+claim never uses keeping.save except [play.lay_mat]
+claim never uses keeping.clear except [play.lay_mat, play.give_up]
 
 var shows_help = false
 

@@ -1,6 +1,8 @@
 // The game that's on the page, and what the player can do to it.
 import router
 import ./rules/game { Lake, Outcome, last_lake }
+import ./keeping
+import ./rules/kept { Kept }
 import ./records
 import ./rules/round { Round }
 import ./rules/slide { Pace }
@@ -19,6 +21,8 @@ pub var news: List<Remark> = []
 // The last record that this game set. Another tab may have beaten it since.
 var record_set: Int? = none
 
+var game_id = 0
+
 pub live game = @round.game
 pub live holds_record = @record_set == records.best(@round.pace)
 
@@ -36,8 +40,20 @@ pub fn start(pace: Pace) {
   @round = Round(@linked_lake else (1 + Random.below(last_lake)), pace)
   @news = []
   @record_set = none
+  @game_id = Random.below(1 << 48)
   resume()
 }
+
+pub fn continue_kept() {
+  saved = keeping.newest() else return
+  @round = saved.round() else return
+  @news = []
+  @record_set = saved.record_set
+  @game_id = saved.id
+  resume()
+}
+
+fn as_kept() -> Kept { Kept.of(@round, @game_id, @record_set) }
 
 pub fn resume() {
   @screen = :playing
@@ -54,6 +70,12 @@ pub fn pause() {
   }
 
   if @screen == :playing and not @round.game.is_over() { @screen = :paused }
+}
+
+pub fn give_up() {
+  // What's kept may be an earlier game, or another tab's.
+  if keeping.newest() == as_kept() { keeping.clear() }
+  show_title()
 }
 
 pub fn show_title() {
@@ -85,6 +107,7 @@ pub fn lay_mat() {
   // A record is saved as it's set, so that closing the page doesn't lose it.
   seasons = @round.game.seasons_kept()
   if records.note(@round.pace, seasons) { @record_set = seasons }
+  if @round.game.is_over() { keeping.clear() } else { keeping.save(as_kept()) }
 }
 
 // This is apart from the sound and the saving, since a claim about a var can't reach past a port.

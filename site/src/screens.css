@@ -30,10 +30,13 @@ hgroup p {
 .choices, .buttons { display: flex; flex-wrap: wrap; align-items: center; gap: 0.6rem }
 .choices { grid-row: 3; justify-content: center; gap: min(0.6rem, 1.4vh) 1rem; margin-bottom: 0.3rem }
 .choices p { flex-basis: 100%; margin: 0; color: var(--mist) }
+.kept { display: flex; flex-wrap: wrap; flex-basis: 100%; justify-content: center; align-items: center; gap: inherit }
+.kept p { flex-basis: auto; padding: 0.1rem 0.8rem; border-radius: 1rem; background: var(--glass); color: white }
+.second { padding-inline: 1.5rem }
 .big { height: 3.2rem; padding-inline: 3rem; border-radius: 1.6rem; font-size: 1.3rem; font-weight: 700 }
 
 .paused { width: fit-content }
-.paused h2 { margin-block: 0 1rem }
+.paused h2, .paused p { margin-block: 0 1rem }
 
 .ending {
   position: absolute;

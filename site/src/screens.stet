@@ -2,6 +2,8 @@
 import browser
 import widgets/dialog
 import ./rules/game { Game }
+import ./keeping
+import ./rules/kept { Kept }
 import ./play
 import ./records
 import ./rules/slide { Pace }
@@ -10,13 +12,22 @@ import ./tapestry { Tapestry }
 var pace = play.linked_pace else Pace.lively
 
 pub view Title() {
+  live is_start_first = keeping.offer is none
+
   <section class="title">
     <hgroup>
       <h1>"Fresh Reeds on Top"</h1>
       <p>"The island rots from below. Lay new mats across its seams, and keep everyone afloat."</p>
     </hgroup>
     <div class="choices">
-      <button class="primary big" autofocus on.click={play.start(@pace)}>"Start"</button>
+      if keeping.offer is some(game) { <Continue game={game}/> }
+      <button
+        class={if @is_start_first { "primary big" } else { "second" }}
+        autofocus={@is_start_first}
+        on.click={play.start(@pace)}
+      >
+        "Start"
+      </button>
       <div class="segmented" role="group" aria-label="Pace">
         for choice in Pace.all {
           <button aria-pressed={@pace == choice} on.click={@pace = choice}>{choice.title}</button>
@@ -26,6 +37,23 @@ pub view Title() {
       <Invitation/>
     </div>
   </section>
+}
+
+view Continue(game: Kept) {
+  // The title goes on showing the pace that was last played at.
+  fn go_on() {
+    play.continue_kept()
+    if play.screen == :playing { @pace = play.round.pace }
+  }
+
+  <div class="kept">
+    <button class="primary big" autofocus aria-describedby="kept-game" on.click={go_on()}>
+      "Continue"
+    </button>
+    <p id="kept-game">
+      "Lake {game.lake}, {game.pace.name} pace, {game.places.size.with_noun("mat", "mats")} laid."
+    </p>
+  </div>
 }
 
 view Invitation() {
@@ -47,9 +75,10 @@ view Best() {
 pub view Paused() {
   <dialog.Dialog class="paused" aria-label="Paused" on.close={play.resume()}>
     <h2>"Paused"</h2>
+    if keeping.has_failed { <p>"This browser couldn't save your island, so a reload would lose it."</p> }
     <div class="buttons">
       <button class="primary" autofocus on.click={play.resume()}>"Resume"</button>
-      <button on.click={play.show_title()}>"Give up this island"</button>
+      <button on.click={play.give_up()}>"Give up this island"</button>
     </div>
   </dialog.Dialog>
 }

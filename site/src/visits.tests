@@ -22,6 +22,14 @@ pub fn playing(
   tab
 }
 
+// Puts the page straight into a game at the lively pace, by way of what the browser keeps.
+pub fn continue_as(tab: BrowserTab, places: [Int], lake: Int = 1) {
+  listed = places.map(place => "{place}").join(",")
+  saved = "\{\"id\":1,\"lake\":{lake},\"pace\":\"lively\",\"places\":[{listed}]}"
+  tab.store(:unsent, "fresh-reeds-game", saved)
+  tab.click("Continue")
+}
+
 pub fn figures(tab: BrowserTab) -> List<Text> { tab.texts(css(".figures dd")) }
 
 pub fn mats_laid(tab: BrowserTab) -> Text? { tab.attribute(css("#season .pips"), "aria-label") }
@@ -51,6 +59,11 @@ pub fn lay_at(tab: BrowserTab, edit round: Round, place: Int) {
   wait_until(edit round, it => it.is_sliding() and it.aim().left == place)
   tab.press("space")
   _ = round.press()
+}
+
+pub fn lay_all(tab: BrowserTab, take round: Round, places: [Int]) {
+  var played = round
+  for place in places { lay_at(tab, edit played, place) }
 }
 
 pub fn wait_until(edit round: Round, is_ready: fn(Round) -> Bool) {

@@ -8,7 +8,7 @@ import ./slide { Pace }
 // `id` tells apart two games that have been played alike. `record_set` is the last record that this
 // one set.
 pub data Kept { id: Int, lake: Lake, pace: Pace, places: List<Int>, record_set: Int? }
-Kept is Json
+Kept is Json { is_saved = true }
 
 pub fn Kept.of(round: Round, id: Int, record_set: Int?) -> Kept {
   Kept { id, lake: round.game.lake, pace: round.pace, places: round.places(), record_set }
