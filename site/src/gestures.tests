@@ -29,7 +29,7 @@ test "after a double click on Pause, Space resumes" {
   expect not tab.is_visible("Resume") and mats_laid(tab) == "0 of 5 mats laid this season"
 }
 
-type Scene = title | playing | paused | help | ending
+type Scene = title | title_with_continue | playing | paused | help | ending
 
 fn showing(scene: Scene) -> BrowserTab {
   tab = open_blank_tab()
@@ -40,6 +40,10 @@ fn showing(scene: Scene) -> BrowserTab {
   if scene != :title { tab.press("enter") }
   match scene {
     :title | :playing => {}
+    :title_with_continue => {
+      tab.press("space")
+      tab.reload()
+    }
     :paused => tab.press("escape")
     :help => tab.press_in("How to play", "enter")
     :ending => lose(tab)

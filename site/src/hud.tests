@@ -69,10 +69,17 @@ test "in any window, no words or buttons lie over the game or each other" {
   expect_clear(tab, [".figures", ".tools", ".advice", ".news p"])
 }
 
-test "in any window, the whole title shows, with a record and an invitation" {
+test "in any window, the whole title shows, with a record, an invitation and a kept game" {
   set_time_limit(120s)
   tab = open_tab("/?lake=9999&pace=lively")
   tab.store(:local, "fresh-reeds-records", `{"gentle":0,"lively":12}`)
   expect tab.count(css(".choices p")) == 2
   expect_clear(tab, ["h1", "hgroup p", ".choices > *", ".tools"], has_field: false)
+
+  tab.store(:unsent, "fresh-reeds-game", `{"id":1,"lake":9999,"pace":"gentle","places":[10,8]}`)
+  expect_clear(
+    tab,
+    ["h1", "hgroup p", ".kept button", ".kept p", ".choices > :not(.kept)", ".tools"],
+    has_field: false,
+  )
 }

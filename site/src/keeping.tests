@@ -1,4 +1,6 @@
 import test_tabs { BrowserTab, css, open_tab, wait }
+import ./rules/game { Game }
+import ./rules/players
 import ./rules/round { Round }
 import ./visits { continue_as, figures, lay_all, lay_at, lose, mats_laid, playing }
 
@@ -173,4 +175,85 @@ test "once the browser can save again, the whole game is kept" {
   expect not tab.has_text(css("dialog"), "couldn't")
   tab.reload()
   expect offered(tab) == ["Lake 1, lively pace, 2 mats laid."]
+}
+
+// A tab's game pauses when another tab is used.
+fn lay_one(tab: BrowserTab) {
+  if tab.is_visible("Resume") { tab.press_in("Resume", "enter") }
+  wait(1800ms)
+  tab.press("space")
+}
+
+test "of two games in two tabs, the one that last had a mat is kept" {
+  set_time_limit(120s)
+  title = open_tab("/")
+  title.resize(520, 320)
+  title.set_frame_rate(2)
+  first = playing(frame_rate: 10)
+  second = playing(frame_rate: 10, address: "/?lake=42")
+  lay_one(first)
+  expect offered(title) == ["Lake 1, lively pace, 1 mat laid."] and title.is_focused("Continue")
+  lay_one(second)
+  expect offered(title) == ["Lake 42, lively pace, 1 mat laid."]
+  lay_one(first)
+  give_up(second)
+  expect offered(second) == ["Lake 1, lively pace, 2 mats laid."]
+  give_up(first)
+  expect offered(title).is_empty() and offered(second).is_empty()
+}
+
+test "giving up a game leaves another tab's, even one that's been played alike" {
+  first = playing(frame_rate: 10)
+  first.press("space")
+  saved = first.stored(:unsent, key) else ""
+  theirs = each(saved.replace(`"id":`, `"id":1`), saved.replace("[0]", "[0,9]"))
+  first.store(:unsent, key, theirs, is_heard: each(true, false))
+  give_up(first)
+  expect first.stored(:unsent, key) == theirs and first.is_visible("Continue")
+}
+
+test "a game that's lost in one tab was the last to have a mat, so none is kept" {
+  losing = open_tab("/")
+  losing.resize(520, 320)
+  continue_as(losing, [0, 0, 14, 19, 0, 0, 14, 14])
+  losing.press("escape")
+  other = playing(address: "/?lake=42")
+  other.press("space")
+  other.reload()
+  expect other.is_visible("Continue")
+  losing.press_in("Resume", "enter")
+  losing.press("space")
+  expect not other.is_visible("Continue")
+}
+
+test "a title that has slept through later mats doesn't take them back" {
+  tab = playing()
+  tab.press("space")
+  tab.reload()
+  later = (tab.stored(:unsent, key) else "").replace("[0]", "[0,9]")
+  is_given_up = each(false, true)
+  tab.store(:unsent, key, if is_given_up { none } else { later }, is_heard: false)
+  tab.click("Continue")
+  if is_given_up {
+    expect tab.is_focused("Start") and not tab.is_visible("Continue")
+  } else {
+    expect mats_laid(tab) == "2 of 5 mats laid this season"
+  }
+}
+
+test "a game of over 200 mats goes on, and its ending pictures them all" {
+  set_time_limit(120s)
+  var game = Game(1), places = List<Int>()
+  while not game.is_over() {
+    places.push(players.best_place(game))
+    _ = game.play(places[places.size - 1])
+  }
+
+  tab = open_tab("/")
+  tab.resize(520, 320)
+  tab.set_frame_rate(10)
+  continue_as(tab, places[..places.size - 1])
+  expect figures(tab)[1] == "41"
+  lose(tab)
+  expect tab.is_visible("You laid 210 mats on lake 1.") and tab.count(css("figure g")) == 210
 }
