@@ -1,10 +1,11 @@
 // These read the canvas back. In a window of this size a column is 40 pixels wide, the first one
 // starts at 20, a layer is about 21 high, and the waterline is at 342.
-import test_tabs { BrowserTab, TestColor, css, wait }
+import test_tabs { BrowserTab, TestColor, css, open_tab, wait }
+import ./picture/layout { Layout }
 import ./rules/mat { Mat }
 import ./rules/round { Round }
 import ./rules/warnings
-import ./visits { lay_at, playing, wait_until }
+import ./visits { continue_as, lay_at, playing, wait_until }
 
 with test_tabs
 
@@ -262,4 +263,45 @@ test "through changes of season and into a second year, the page warns just as t
   // On these turns the signs depend on the coming season's wear, or on the year's.
   expect telling_turns == [9, 28, 29]
   expect double_turns == [16, 18]
+}
+
+// On lake 1 these leave 11 mats on the stake, and a cliff under the first house.
+fn showing_tall_stack(width: Int, height: Int) -> BrowserTab {
+  tab = open_tab("/")
+  tab.resize(width, height)
+  tab.set_frame_rate(10)
+  continue_as(tab, [10, 8, 10, 10, 9, 10, 10, 10, 10, 10, 10])
+  wait(300ms)
+  tab
+}
+
+// The columns in which reeds or thatch cross this height, apart from the stake and the seams'
+// lines.
+fn columns_crossing(tab: BrowserTab, layout: Layout, y: F64) -> List<Int> {
+  List.filled_by(25, column => column).filter(column => {
+    [0.25, 0.75].any(along => {
+      pixel = tab.color_at(css("canvas"), layout.x(F64(column) + along), y)
+      pixel.r > pixel.b + 25
+    })
+  })
+}
+
+test "a tall stack stays above the ruler, and its roofs below the signs and the flag" {
+  (width, height) = each((1280, 720), (390, 800))
+  tab = showing_tall_stack(width, height)
+  layout = Layout(F64(width), F64(height))
+  expect columns_crossing(tab, layout, layout.y(3.0)).has(11)
+  expect columns_crossing(tab, layout, layout.y(5.4) - 5.0) == []
+
+  under_flag = layout.y(layout.rail() + 1.0) + 0.65 * layout.column
+  under_signs = layout.y(layout.rail() + 1.3) + 1.1 * max(layout.column * 0.26, 6.5)
+  expect columns_crossing(tab, layout, max(under_flag, under_signs)) == []
+}
+
+test "a post beside a cliff goes all the way down to a mat" {
+  tab = showing_tall_stack(1280, 720)
+  for y in 390..435 by 3 {
+    pixel = tab.color_at(css("canvas"), 512.0, F64(y))
+    expect (y, pixel.r > pixel.b + 25) == (y, true)
+  }
 }
