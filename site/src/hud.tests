@@ -9,7 +9,7 @@ with test_tabs
 fn field(width: Int, height: Int) -> BoundingBox {
   layout = Layout(F64(width), F64(height))
   (x, y) = (layout.x(0.0), layout.y(layout.rail() - 0.5))
-  BoundingBox { x, y, width: layout.x(25.0) - x, height: layout.y(5.4) + 22.0 - y }
+  BoundingBox { x, y, width: layout.x(25.0) - x, height: layout.ruler() + 22.0 - y }
 }
 
 test "on a small phone, the news of a new season doesn't hide the sliding mat" {

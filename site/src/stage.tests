@@ -291,10 +291,10 @@ test "a tall stack stays above the ruler, and its roofs below the signs and the 
   tab = showing_tall_stack(width, height)
   layout = Layout(F64(width), F64(height))
   expect columns_crossing(tab, layout, layout.y(3.0)).has(11)
-  expect columns_crossing(tab, layout, layout.y(5.4) - 5.0) == []
+  expect columns_crossing(tab, layout, layout.ruler() - 5.0) == []
 
-  under_flag = layout.y(layout.rail() + 1.0) + 0.65 * layout.column
-  under_signs = layout.y(layout.rail() + 1.3) + 1.1 * max(layout.column * 0.26, 6.5)
+  under_flag = layout.flag() + 7.65 * layout.flag_square()
+  under_signs = max(layout.sign(0).1, layout.sign(1).1) + 1.1 * layout.sign_size()
   expect columns_crossing(tab, layout, max(under_flag, under_signs)) == []
 }
 

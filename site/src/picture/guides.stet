@@ -11,8 +11,6 @@ const red = "#f0402a"
 const green = "#12a150"
 const amber = "#ffc53d"
 
-const ruler_depth = 5.4
-
 // This goes behind the island, so that it ends where the mats begin.
 pub fn paint_beam(brush: Brush, aim: Span) {
   layout = brush.layout
@@ -66,17 +64,15 @@ fn paint_fraying(brush: Brush, seam: Int, foot: F64, is_covered: Bool) {
   })
 }
 
-fn sign_height(brush: Brush) -> F64 { brush.layout.y(brush.layout.rail() + 1.3) }
-
 fn at_sign(brush: Brush, seam: Int, paint: fn()) {
-  size = max(brush.layout.column * 0.26, 6.5)
-  brush.at(brush.layout.x(F64(seam)), sign_height(brush), size, () => paint())
+  (x, y) = brush.layout.sign(seam)
+  brush.at(x, y, brush.layout.sign_size(), () => paint())
 }
 
 fn paint_plumb_line(brush: Brush, seam: Int, foot: F64, color: Str, width: F64) {
-  x = brush.layout.x(F64(seam))
+  (x, top) = brush.layout.sign(seam)
   brush.pen.set_line_dash([width * 2.5, width * 2.5])
-  brush.line([(x, sign_height(brush)), (x, brush.layout.y(foot))], color, width)
+  brush.line([(x, top), (x, brush.layout.y(foot))], color, width)
   brush.pen.set_line_dash([0.0, 0.0])
 }
 
@@ -99,7 +95,7 @@ pub fn paint_ground(brush: Brush, island: Island) {
 
 fn paint_bar(brush: Brush, column: Int, color: Str, width: F64) {
   layout = brush.layout
-  y = layout.y(ruler_depth)
+  y = layout.ruler()
   brush.line([(layout.x(F64(column)) + 4.5, y), (layout.x(F64(column + 1)) - 4.5, y)], color, width)
 }
 
@@ -109,5 +105,5 @@ fn paint_risk(brush: Brush, left: Int, right: Int) {
   brush.pen.text_align = :center
   brush.pen.fill_style = "#ffd2c7"
   x = brush.layout.x(F64(left + right) / 2.0).clamp(24.0, max(brush.layout.width - 24.0, 24.0))
-  brush.pen.fill_text("at risk", x, brush.layout.y(ruler_depth) + 20.0)
+  brush.pen.fill_text("at risk", x, brush.layout.ruler() + 20.0)
 }

@@ -3,7 +3,9 @@ import math { pi }
 import ../rules/round { Played, Round }
 import ../rules/village { House, house_width }
 import ./curves { ease, mix }
+import ./layout { Layout }
 import ./motion { lands_at, rotted_at }
+import ./stack { Ribbon }
 
 // `middle` and `raised` are in columns. `boat` is how visible the boat that carries it off is.
 pub data Pose {
@@ -50,4 +52,18 @@ fn leaving(house: House, center: F64, seconds: F64) -> Pose {
     boat: ease(seconds, lands_at, rotted_at),
     opacity: motion.visibility(seconds),
   }
+}
+
+// The depth of a house's floor, and for each of its posts, where it is and the depth of its foot.
+pub data Footing { floor: F64, posts: List<(F64, F64)> }
+
+// The floor is level with the highest ground under it, and posts make up the difference.
+pub fn footing(layout: Layout, round: Round, ribbons: [Ribbon], pose: Pose) -> Footing {
+  places = [-1.15, -0.4, 0.4, 1.15].map(offset => pose.middle + offset)
+  level = places.map(x => stack.surface(ribbons, x) + motion.dip(round, x)).min() else 0.0
+  floor = level - (pose.raised + 0.3 * pose.boat) * layout.column / layout.layer
+  if pose.raised > 0.05 { return Footing { floor, posts: [] } }
+
+  posts = places.map(x => (x, stack.surface(ribbons, x) + motion.dip(round, x) + 0.5))
+  Footing { floor, posts }
 }

@@ -19,5 +19,18 @@ pub fn Layout.y(self, depth: F64) -> F64 { @waterline + depth * @layer }
 // The depth at which the next mat slides, which clears the roofs on any likely stack.
 pub fn Layout.rail(self) -> F64 { -4.0 - 2.6 * max(@column, @unit()) / @layer }
 
+// How far down the window the ruler is.
+pub fn Layout.ruler(self) -> F64 { @y(5.4) }
+
+// The middle of a seam's sign, and its radius.
+pub fn Layout.sign(self, seam: Int) -> (F64, F64) { (@x(F64(seam)), @y(@rail() + 1.3)) }
+
+pub fn Layout.sign_size(self) -> F64 { max(@column * 0.26, 6.5) }
+
+// The top of the flag, and the side of one of its 7 by 7 squares.
+pub fn Layout.flag(self) -> F64 { @y(@rail() + 1.0) }
+
+pub fn Layout.flag_square(self) -> F64 { @column * 0.085 }
+
 // The size of scenery, which a narrow window crops rather than shrinks.
 pub fn Layout.unit(self) -> F64 { min(@height / 14.0, @width / 12.0) }

@@ -3,7 +3,7 @@
 import ../rules/mat { Mat, anchor }
 import ../rules/round { Played, Round }
 import ./curves { ease, mix, ramp }
-import ./stack { Ribbon, ribbon_of }
+import ./stack { Cut, Ribbon, ribbon_of }
 
 // These are in seconds from the press.
 pub const lands_at = 0.16
@@ -65,6 +65,16 @@ pub fn drifted(heading: F64, seconds: F64) -> F64 {
 }
 
 pub fn visibility(seconds: F64) -> F64 { 1.0 - ramp(seconds, gone_at - 0.4, gone_at) }
+
+// How one of the round's ribbons is drawn at `x`, where `rail` is the depth that a mat falls from.
+pub fn cut(round: Round, stacked: [Ribbon], index: Int, x: F64, rail: F64) -> Cut {
+  ribbon = stacked[index]
+  resting = stack.depth_of(stacked, index, x) + dip(round, x)
+
+  // A mat thins as it rots, but is at its full thickness while it falls.
+  thickness = if ribbon.is_marked { ribbon.bulk } else { 1.0 }
+  Cut { depth: mix(resting, rail, ribbon.lift), thickness }
+}
 
 // How far the mat's landing has pushed the island down at `x`, in layers.
 pub fn dip(round: Round, x: F64) -> F64 {

@@ -3,14 +3,14 @@ import browser
 import ../rules/round { Round }
 import ./brush { Brush }
 import ./climate { climate_of }
-import ./curves { ease, mix }
+import ./curves { ease }
 import ./debris
 import ./guides
 import ./motion
 import ./reeds
 import ./settlement
 import ./sky
-import ./stack { Ribbon }
+import ./stack { Cut, Ribbon }
 import ./water
 
 pub fn paint(brush: Brush, round: Round, has_begun: Bool) {
@@ -44,12 +44,7 @@ pub fn paint(brush: Brush, round: Round, has_begun: Bool) {
 
 fn paint_stack(brush: Brush, round: Round, ribbons: [Ribbon]) {
   for index, ribbon in ribbons {
-    // A mat thins as it rots, but is at its full thickness while it falls.
-    thickness = if ribbon.is_marked { ribbon.bulk } else { 1.0 }
-    reeds.paint(brush, ribbon, thickness, x => {
-      resting = stack.depth_of(ribbons, index, x) + motion.dip(round, x)
-      mix(resting, brush.layout.rail(), ribbon.lift)
-    })
+    reeds.paint(brush, ribbon, x => motion.cut(round, ribbons, index, x, brush.layout.rail()))
   }
 }
 
@@ -57,5 +52,5 @@ fn paint_next_mat(brush: Brush, round: Round) {
   left = round.position()
   ribbon = Ribbon { seed: round.game.island.clock, left, right: left + F64(round.game.mat_width()) }
 
-  reeds.paint(brush, ribbon, 1.0, _ => brush.layout.rail())
+  reeds.paint(brush, ribbon, _ => Cut { depth: brush.layout.rail() })
 }

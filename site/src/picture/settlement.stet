@@ -6,7 +6,7 @@ import ../rules/seasons { turns_left, turns_per_season }
 import ./brush { Brush }
 import ./curves { ease, mix }
 import ./figures
-import ./households { Pose }
+import ./households { Footing, Pose }
 import ./motion
 import ./stack { Ribbon }
 import ./water
@@ -15,22 +15,17 @@ const wiphala = ["#ffffff", "#ffd92e", "#ff8a1f", "#e23b32", "#8d4fe0", "#2f7df0
 
 pub fn paint_houses(brush: Brush, round: Round, ribbons: [Ribbon]) {
   for pose in households.poses(round) {
-    brush.faded(pose.opacity, () => {
-      paint_house(brush, pose, x => stack.surface(ribbons, x) + motion.dip(round, x))
-    })
+    footing = households.footing(brush.layout, round, ribbons, pose)
+    brush.faded(pose.opacity, () => paint_house(brush, pose, footing))
   }
 }
 
-// The floor is level with the highest ground under it, and posts make up the difference.
-fn paint_house(brush: Brush, pose: Pose, ground: fn(F64) -> F64) {
+fn paint_house(brush: Brush, pose: Pose, footing: Footing) {
   layout = brush.layout
-  posts = [-1.15, -0.4, 0.4, 1.15].map(offset => pose.middle + offset)
-  floor = layout.y(posts.map(x => ground(x)).min() else 0.0)
-    - (pose.raised + 0.3 * pose.boat) * layout.column
-  brush.faded(if pose.raised > 0.05 { 0.0 } else { pose.size - pose.boat }, () => {
-    for x in posts {
-      foot = layout.y(ground(x) + 0.5)
-      brush.line([(layout.x(x), floor), (layout.x(x), foot)], "#5d3f24", layout.column * 0.08)
+  floor = layout.y(footing.floor)
+  brush.faded(pose.size - pose.boat, () => {
+    for (x, foot) in footing.posts {
+      brush.line([(layout.x(x), floor), (layout.x(x), layout.y(foot))], "#5d3f24", layout.column * 0.08)
     }
   })
 
@@ -43,7 +38,7 @@ fn paint_house(brush: Brush, pose: Pose, ground: fn(F64) -> F64) {
 pub fn paint_stake(brush: Brush) {
   layout = brush.layout
   x = layout.x(F64(anchor) + 0.5)
-  top = layout.y(layout.rail() + 1.0)
+  top = layout.flag()
   foot = water.bed_at(brush, x)
   brush.line([(x, top), (x, layout.waterline)], "#5d3f24", layout.column * 0.08)
   brush.line([(x, layout.waterline), (x, foot)], "#4a3320", max(layout.column * 0.22, 5.0))
@@ -57,7 +52,7 @@ pub fn paint_stake(brush: Brush) {
     brush.oval(0.3, 0.03, 0.5, 0.3, "#28475a")
   })
 
-  brush.at(x, top, layout.column * 0.085, () => paint_flag(brush))
+  brush.at(x, top, layout.flag_square(), () => paint_flag(brush))
 }
 
 fn paint_flag(brush: Brush) {

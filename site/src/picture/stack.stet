@@ -23,6 +23,9 @@ pub data Ribbon {
   opacity: F64 = 1.0,
 }
 
+// A cut through a mat at one place along it: the depth of its middle, and its thickness.
+pub data Cut { depth: F64, thickness: F64 = 1.0 }
+
 pub fn Ribbon.shift(edit self, distance: F64) {
   @left += distance
   @right += distance
