@@ -198,7 +198,11 @@ fn ruler_due(round: Round) -> Text {
 fn has_stripes(tab: BrowserTab, mats: [Mat], index: Int, column: Int) -> Bool {
   layers = mats.count(mat => mat.span.covers(column))
   below = mats[..index].count(mat => mat.span.covers(column))
-  y = 341.6 + 20.74 * (0.6 * F64(layers) - F64(below) - 0.5)
+
+  // Two fifths of a stack is out of the water, up to 2.2 layers, and it's squeezed into 6.9.
+  height = min(F64(layers), 6.9)
+  underside = height - min(0.4 * F64(layers), 2.2)
+  y = 341.6 + 20.74 * (underside - height / F64(layers) * (F64(below) + 0.5))
 
   // There's a stripe every half a column, which is only a few pixels wide where a mat bends.
   steps = List.filled_by(10, step => F64(column) + 0.275 + 0.05 * F64(step))

@@ -61,9 +61,12 @@ pub data Footing { floor: F64, posts: List<(F64, F64)> }
 pub fn footing(layout: Layout, round: Round, ribbons: [Ribbon], pose: Pose) -> Footing {
   places = [-1.15, -0.4, 0.4, 1.15].map(offset => pose.middle + offset)
   level = places.map(x => stack.surface(ribbons, x) + motion.dip(round, x)).min() else 0.0
-  floor = level - (pose.raised + 0.3 * pose.boat) * layout.column / layout.layer
+
+  // A house is only lifted as far as there's room under the flag.
+  lift = (pose.raised + 0.3 * pose.boat) * layout.column / layout.layer
+  floor = max(level - lift, min(level, -stack.highest))
   if pose.raised > 0.05 { return Footing { floor, posts: [] } }
 
-  posts = places.map(x => (x, stack.surface(ribbons, x) + motion.dip(round, x) + 0.5))
+  posts = places.filter_map(x => stack.foothold(ribbons, x).map(foot => (x, foot + motion.dip(round, x))))
   Footing { floor, posts }
 }

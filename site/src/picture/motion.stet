@@ -72,8 +72,8 @@ pub fn cut(round: Round, stacked: [Ribbon], index: Int, x: F64, rail: F64) -> Cu
   resting = stack.depth_of(stacked, index, x) + dip(round, x)
 
   // A mat thins as it rots, but is at its full thickness while it falls.
-  thickness = if ribbon.is_marked { ribbon.bulk } else { 1.0 }
-  Cut { depth: mix(resting, rail, ribbon.lift), thickness }
+  thickness = stack.squeeze(stacked, x) * (if ribbon.is_marked { ribbon.bulk } else { 1.0 })
+  Cut { depth: mix(resting, rail, ribbon.lift), thickness: mix(thickness, 1.0, ribbon.lift) }
 }
 
 // How far the mat's landing has pushed the island down at `x`, in layers.

@@ -7,6 +7,11 @@ import ./curves { ease }
 // This much of the stack's thickness is under water.
 const draft = 0.6
 
+// No stack rises higher or sinks deeper than these, which leave room for the roofs under the signs,
+// and for a landing's dip above the ruler. Where it's too thick to fit, its mats are squeezed.
+pub const highest = 2.2
+const deepest = 4.7
+
 // How far to each side of a mat's end the mats above it bend.
 const bend = 0.42
 
@@ -55,11 +60,26 @@ fn thickness(ribbons: [Ribbon], x: F64) -> F64 {
   ribbons.sum(it => it.bulk * ease(x - it.left, -bend, bend) * ease(it.right - x, -bend, bend))
 }
 
-pub fn underside(stack: [Ribbon], x: F64) -> F64 { draft * thickness(stack, x) }
+// How much of its thickness each mat keeps at this place.
+pub fn squeeze(stack: [Ribbon], x: F64) -> F64 {
+  room = highest + deepest
+  room / max(thickness(stack, x), room)
+}
 
-pub fn surface(stack: [Ribbon], x: F64) -> F64 { underside(stack, x) - thickness(stack, x) }
+pub fn surface(stack: [Ribbon], x: F64) -> F64 { -min((1.0 - draft) * thickness(stack, x), highest) }
+
+pub fn underside(stack: [Ribbon], x: F64) -> F64 {
+  min(surface(stack, x) + thickness(stack, x), deepest)
+}
 
 // The depth of the middle of one ribbon, where `stack` goes from the lowest up.
 pub fn depth_of(stack: [Ribbon], index: Int, x: F64) -> F64 {
-  underside(stack, x) - thickness(stack[..index], x) - stack[index].bulk / 2.0
+  underside(stack, x) - squeeze(stack, x) * (thickness(stack[..index], x) + stack[index].bulk / 2.0)
+}
+
+// The depth of the middle of the highest mat that lies at this place. Beside a cliff that's well
+// below the surface, which begins to bend up before the mats that make it do.
+pub fn foothold(stack: [Ribbon], x: F64) -> F64? {
+  top = try stack.find_last_where(it => it.left <= x <= it.right and it.lift == 0.0 and it.opacity > 0.0)
+  depth_of(stack, top, x)
 }
