@@ -1,7 +1,7 @@
 import test_tabs { BoundingBox, BrowserTab, css, open_tab, wait }
 import ./picture/layout { Layout }
 import ./rules/round { Round }
-import ./visits { lay_at, play_first_season, playing }
+import ./visits { continue_as, lay_at, play_first_season, playing }
 
 with test_tabs
 
@@ -23,8 +23,9 @@ test "on a small phone, the news of a new season doesn't hide the sliding mat" {
 
 // Phones both ways up, without their browsers' bars, and then larger windows.
 const windows = [
-  (320, 454), (360, 560), (375, 553), (390, 664), (568, 280), (640, 280), (667, 331), (844, 340),
-  (500, 700), (560, 521), (700, 421), (800, 600), (900, 552), (768, 1024), (1280, 600), (1920, 950),
+  (320, 454), (360, 560), (375, 553), (390, 664), (390, 800), (568, 280), (640, 280), (667, 331),
+  (844, 340), (500, 700), (560, 521), (700, 421), (800, 600), (900, 552), (768, 1024), (1280, 600),
+  (1920, 950),
 ]
 
 // What these selectors match has to be in the window, and clear of what the others match.
@@ -66,7 +67,16 @@ test "in any window, no words or buttons lie over the game or each other" {
 
   wait(300ms)
   expect tab.count(css(".news p")) == 4
+  expect tab.has_text(css(".news"), "That mat floats off, and the edge rots away")
   expect_clear(tab, [".figures", ".tools", ".advice", ".news p"])
+}
+
+test "in any window, the advice to cover and to widen stays under the ruler" {
+  set_time_limit(120s)
+  tab = open_tab("/")
+  continue_as(tab, [11, 8, 10, 10, 9, 10, 10, 10, 10, 10, 10])
+  expect tab.has_text(css(".advice"), "Cover the 2 red seams, and widen")
+  expect_clear(tab, [".advice"])
 }
 
 test "in any window, the whole title shows, with a record, an invitation and a kept game" {

@@ -309,3 +309,22 @@ test "a post beside a cliff goes all the way down to a mat" {
     expect (y, pixel.r > pixel.b + 25) == (y, true)
   }
 }
+
+fn count_down(
+  tab: BrowserTab,
+  x: F64,
+  top: Int,
+  bottom: Int,
+  matches: fn(TestColor) -> Bool,
+) -> Int {
+  List.filled_by(bottom - top, y => tab.color_at(css("canvas"), x, F64(top + y))).count(matches)
+}
+
+test "on an upright phone, a mat is painted about two columns thick, and a sign wider than one" {
+  tab = playing(width: 390, height: 800, frame_rate: 10)
+  wait(200ms)
+
+  // A column is 15 pixels wide. The mat is near the left edge, and the red seam is at 232.5.
+  expect 27 <= count_down(tab, 67.5, 290, 350, is_fresh_reed) <= 31
+  expect 19 <= count_down(tab, 228.0, 360, 410, is_red) <= 22
+}

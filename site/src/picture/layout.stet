@@ -6,9 +6,12 @@ pub data Layout { width: F64, height: F64, column: F64, layer: F64, waterline: F
 pub fn Layout.new(width: F64, height: F64) -> Layout {
   column = min(width / (F64(columns) + 1.0), height / 14.0)
 
-  // A tall, narrow window has room for thicker layers than its columns would suggest.
-  layer = min(column * 0.95, height / 27.0)
-  Layout { width, height, column, layer, waterline: height * 0.61 }
+  // An upright window has the height for thick mats, however narrow its columns are.
+  layer = min(column * 2.0, height / 27.0)
+
+  // Its news takes more lines, so it gets more sky.
+  waterline = height * (if height > width { 0.63 } else { 0.61 })
+  Layout { width, height, column, layer, waterline }
 }
 
 pub fn Layout.x(self, edge: F64) -> F64 { @width / 2.0 + (edge - F64(columns) / 2.0) * @column }
@@ -16,16 +19,31 @@ pub fn Layout.x(self, edge: F64) -> F64 { @width / 2.0 + (edge - F64(columns) / 
 // `depth` counts layers down from the waterline.
 pub fn Layout.y(self, depth: F64) -> F64 { @waterline + depth * @layer }
 
-// The depth at which the next mat slides, which clears the roofs on any likely stack.
-pub fn Layout.rail(self) -> F64 { -4.0 - 2.6 * max(@column, @unit()) / @layer }
+fn Layout.is_upright(self) -> Bool { @height > @width }
+
+// The depth at which the next mat slides, with room under it for the signs and then the roofs.
+pub fn Layout.rail(self) -> F64 {
+  houses = 2.6 * (if @is_upright() { @column } else { @unit() })
+  -4.0 - (houses + @stagger()) / @layer
+}
 
 // How far down the window the ruler is.
 pub fn Layout.ruler(self) -> F64 { @y(5.4) }
 
 // The middle of a seam's sign, and its radius.
-pub fn Layout.sign(self, seam: Int) -> (F64, F64) { (@x(F64(seam)), @y(@rail() + 1.3)) }
+pub fn Layout.sign(self, seam: Int) -> (F64, F64) {
+  (@x(F64(seam)), @y(@rail() + 1.3) + F64(seam % 2) * @stagger())
+}
 
-pub fn Layout.sign_size(self) -> F64 { max(@column * 0.26, 6.5) }
+pub fn Layout.sign_size(self) -> F64 {
+  max(if @is_upright() { min(@layer * 0.5, @column * 0.8) } else { @column * 0.26 }, 6.5)
+}
+
+// Signs that are wider than a column hang in two rows, just far enough apart to clear each other.
+fn Layout.stagger(self) -> F64 {
+  across = 2.2 * @sign_size()
+  if across > @column { (across * across - @column * @column).sqrt() } else { 0.0 }
+}
 
 // The top of the flag, and the side of one of its 7 by 7 squares.
 pub fn Layout.flag(self) -> F64 { @y(@rail() + 1.0) }

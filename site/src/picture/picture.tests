@@ -1,10 +1,7 @@
 import ../rules/game { Lake }
 import ../rules/players
 import ./households
-import ./layout { Layout }
-
-type Width = Int where 320 <= it <= 3840
-type Height = Int where 280 <= it <= 2160
+import ./layout { Height, Layout, Width }
 
 // Most mats are piled on the stake, and `glance` is how many hundredths of a second after the press
 // the picture is looked at.
