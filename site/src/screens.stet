@@ -75,7 +75,9 @@ view Best() {
 pub view Paused() {
   <dialog.Dialog class="paused" aria-label="Paused" on.close={play.resume()}>
     <h2>"Paused"</h2>
-    if keeping.has_failed { <p>"This browser couldn't save your island, so a reload would lose it."</p> }
+    if keeping.has_failed {
+      <p>"This browser couldn't save your island, so a reload would lose it."</p>
+    }
     <div class="buttons">
       <button class="primary" autofocus on.click={play.resume()}>"Resume"</button>
       <button on.click={play.give_up()}>"Give up this island"</button>

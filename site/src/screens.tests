@@ -67,6 +67,18 @@ test "the tapestry has a row for each turn, from the bottom up" {
   expect thread(tab, 2, "ground") == ["10", "5", "18"]
 }
 
+test "the tapestry's key names each season, in the class that colors that season's rows" {
+  set_time_limit(120s)
+  tab = playing()
+  play_first_season(tab)
+  lose(tab)
+  expect tab.texts(css("figure li")) == ["Harvest", "Dry season", "Winds", "Rains"]
+  swatches =
+    [1, 2, 3, 4].map(place => tab.attribute(css("figure li:nth-child({place}) i"), "class"))
+  rows = [1, 6, 11, 16].map(turn => tab.attribute(css("figure g:nth-child({turn})"), "class"))
+  expect swatches == rows and Set.of(rows).size == 4
+}
+
 test "a link deals its own lake's mats, and the friend's link names that lake" {
   set_time_limit(120s)
   tab = playing(address: "/?lake=42")

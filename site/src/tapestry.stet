@@ -1,7 +1,7 @@
 // A whole game as a strip of weaving, with a row for each turn and the first at the bottom.
 import ./rules/mat { Span, columns }
 import ./rules/round { Row }
-import ./rules/seasons
+import ./rules/seasons { Season }
 
 // A short game isn't stretched to fill the loom.
 const fewest_rows = 20
@@ -26,6 +26,11 @@ pub view Tapestry(rows: [Row]) {
       }
     </svg>
     <figcaption>
+      <ul aria-label="Key to the seasons">
+        for season in Season.all {
+          <li><i class="season-{season.name}"></i>{season.title}</li>
+        }
+      </ul>
       "Your island, woven upward a turn at a time. Pale is the mat you laid, and red is ground that was lost."
     </figcaption>
   </figure>
