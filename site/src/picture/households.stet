@@ -67,6 +67,7 @@ pub fn footing(layout: Layout, round: Round, ribbons: [Ribbon], pose: Pose) -> F
   floor = max(level - lift, min(level, -stack.highest))
   if pose.raised > 0.05 { return Footing { floor, posts: [] } }
 
-  posts = places.filter_map(x => stack.foothold(ribbons, x).map(foot => (x, foot + motion.dip(round, x))))
+  posts =
+    places.filter_map(x => stack.foothold(ribbons, x).map(foot => (x, foot + motion.dip(round, x))))
   Footing { floor, posts }
 }

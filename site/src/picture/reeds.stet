@@ -35,11 +35,7 @@ pub fn paint(brush: Brush, ribbon: Ribbon, cut_at: fn(F64) -> Cut) {
     brush.pen.close_path()
     brush.stroke(shade.toward(black, 0.55).css(), 1.2)
     paint_strands(brush, spine, half, shade, ribbon.seed)
-    if ribbon.is_marked {
-      paint_mark(brush, spine, half)
-    } else {
-      paint_ties(brush, spine, shade)
-    }
+    if ribbon.is_marked { paint_mark(brush, spine, half) } else { paint_ties(brush, spine, shade) }
   })
 }
 

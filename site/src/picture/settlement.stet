@@ -25,7 +25,11 @@ fn paint_house(brush: Brush, pose: Pose, footing: Footing) {
   floor = layout.y(footing.floor)
   brush.faded(pose.size - pose.boat, () => {
     for (x, foot) in footing.posts {
-      brush.line([(layout.x(x), floor), (layout.x(x), layout.y(foot))], "#5d3f24", layout.column * 0.08)
+      brush.line(
+        [(layout.x(x), floor), (layout.x(x), layout.y(foot))],
+        "#5d3f24",
+        layout.column * 0.08,
+      )
     }
   })
 

@@ -66,7 +66,9 @@ pub fn squeeze(stack: [Ribbon], x: F64) -> F64 {
   room / max(thickness(stack, x), room)
 }
 
-pub fn surface(stack: [Ribbon], x: F64) -> F64 { -min((1.0 - draft) * thickness(stack, x), highest) }
+pub fn surface(stack: [Ribbon], x: F64) -> F64 {
+  -min((1.0 - draft) * thickness(stack, x), highest)
+}
 
 pub fn underside(stack: [Ribbon], x: F64) -> F64 {
   min(surface(stack, x) + thickness(stack, x), deepest)
@@ -84,6 +86,8 @@ pub fn depth_of(stack: [Ribbon], index: Int, x: F64) -> F64 {
 // The depth of the middle of the highest mat that lies at this place. Beside a cliff that's well
 // below the surface, which begins to bend up before the mats that make it do.
 pub fn foothold(stack: [Ribbon], x: F64) -> F64? {
-  top = try stack.find_last_where(it => it.left <= x <= it.right and it.lift == 0.0 and it.opacity > 0.0)
+  top = try stack.find_last_where(
+    it => it.left <= x <= it.right and it.lift == 0.0 and it.opacity > 0.0
+  )
   depth_of(stack, top, x)
 }

@@ -38,5 +38,6 @@ pub proof fn reads_back(left: Round, id: Int, record_set: Int?) {
     and kept.round() is some(again)
     and (again.game, again.pace, again.history) == (left.game, left.pace, left.history)
 
+  // The text holds the lake, the pace and every place, which are all that a replay needs.
   round.a_replay_is_the_same_game(left)
 }
