@@ -89,6 +89,11 @@ test "anything adrift ends a run of mends" {
   expect played([14, 0]).mends == 0
 }
 
+test "an edge that only rots away is counted, and doesn't end a run of mends" {
+  var game = played([10, 8, 10, 10, 9, 10, 10])
+  expect game.play(10).columns_lost == 2 and game.mends == 2
+}
+
 test "the season that ends the game doesn't count" {
   game = Game(1)
   expect Game { ..game, turn: 10 }.seasons_kept() == 2
