@@ -103,10 +103,10 @@ test "a lost game is summed up, and the next starts afresh" {
   set_time_limit(120s)
   tab = playing()
 
-  // The second mat leaves room for one house of three, and the fifth turns a family away.
+  // The second mat leaves room for one house of three, and the eighth ends the newcomer's wait.
   lose(tab)
-  expect tab.texts(css(".summary h2")) == ["0 seasons afloat"]
-  expect tab.is_visible("You laid 5 mats on lake 1.")
+  expect tab.texts(css(".summary h2")) == ["1 season afloat"]
+  expect tab.is_visible("You laid 8 mats on lake 1.")
   tab.click("Play again")
   expect figures(tab) == ["Harvest", "0", "15 need 12", "0 of 3", ""]
   expect tab.count(css(".news p")) == 0
@@ -187,6 +187,10 @@ test "the figures count the families that are lost" {
   // Missing the first two red seams leaves columns 10 to 18, with room for two houses of three.
   lay_at(tab, edit round, 15)
   lay_at(tab, edit round, 12)
-  expect figures(tab) == ["Harvest", "0", "8 need 9", "1 of 3", ""]
-  expect tab.texts(css(".news p")) == ["A section drifts away.", "No room: 1 family had to leave."]
+  expect figures(tab) == ["Harvest", "0", "8 need 12", "0 of 3", ""]
+  expect tab.texts(css(".news p"))
+    == ["A section drifts away.", "No room: 1 family takes to the boats."]
+  for place in [10, 10, 10] { lay_at(tab, edit round, place) }
+
+  expect figures(tab)[3] == "1 of 3"
 }

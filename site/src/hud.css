@@ -77,3 +77,14 @@ dd small { color: var(--mist); font-size: max(0.67em, 0.65rem); font-weight: 500
   .figures { padding-block: 2px }
   .news p, .advice { padding-block: 0 }
 }
+
+/* A turn with four or five lines of news packs them closer, where the sky is small. */
+@media (max-height: 700px), (max-width: 380px) {
+  .news.crowded { row-gap: 1px }
+  .news.crowded p { padding-block: 0; line-height: 1.15 }
+}
+
+@media (max-height: 320px) {
+  .news.crowded { row-gap: 0; font-size: 0.625rem }
+  .news.crowded p { line-height: 1 }
+}

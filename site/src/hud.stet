@@ -50,7 +50,7 @@ view Pips(filled: Int, total: Int, noun: Str) {
 }
 
 pub view News() {
-  <div class="news" role="status">
+  <div class="news" class.crowded={play.news.size > 3} role="status">
     if play.is_news_fresh {
       for place, remark in play.news key (play.game.turn, place) {
         <p class="tone-{remark.tone.name}">{remark.text}</p>

@@ -1,7 +1,8 @@
 import test_tabs { BoundingBox, BrowserTab, css, open_tab, wait }
 import ./picture/layout { Layout }
+import ./rules/players
 import ./rules/round { Round }
-import ./visits { continue_as, lay_at, play_first_season, playing }
+import ./visits { continue_as, just_after, lay_at, play_first_season, playing }
 
 with test_tabs
 
@@ -47,13 +48,13 @@ fn expect_clear(tab: BrowserTab, selectors: [Str], has_field: Bool = true) {
   tab.resize(520, 320)
 }
 
-// On lake 16 the last of these brings the most news that a turn can, with each line at its longest.
-const eventful_game = [12, 0, 14, 9, 2, 13, 2, 17, 18, 17, 12, 0, 16, 12, 1]
+// On lake 3 the last of these brings as many lines of news as a turn can, each of the longest kind.
+const eventful_game = [7, 15, 1, 12, 1, 12, 12, 4, 5, 4, 12, 5, 4, 3, 2]
 
 test "in any window, no words or buttons lie over the game or each other" {
   set_time_limit(300s)
-  tab = playing(frame_rate: 10, address: "/?lake=16")
-  var round = Round(16, :lively)
+  tab = playing(frame_rate: 10, address: "/?lake=3")
+  var round = Round(3, :lively)
 
   // The first advice is the longest, and the second season has the longest name.
   for turn, place in eventful_game {
@@ -66,15 +67,28 @@ test "in any window, no words or buttons lie over the game or each other" {
   }
 
   wait(300ms)
-  expect tab.count(css(".news p")) == 4
+  expect tab.count(css(".news p")) == 5
   expect tab.has_text(css(".news"), "That mat floats off, and the edge rots away")
+  expect_clear(tab, [".figures", ".tools", ".advice", ".news p"])
+}
+
+test "in any window, three or four long lines of news stay above the sliding mat" {
+  set_time_limit(120s)
+  (lake, places, lines) = each(
+    (1, [7, 18, 8, 8, 18, 15, 18, 15].list(), 3),
+    (1, [6, 9, 9, 9, 17].list(), 3),
+    (16, [12, 0, 14, 9, 2, 13, 2, 17, 18, 17, 12, 0, 16, 12, 1].list(), 4),
+  )
+  tab = just_after(places, lake: lake)
+  wait(300ms)
+  expect tab.count(css(".news p")) == lines
   expect_clear(tab, [".figures", ".tools", ".advice", ".news p"])
 }
 
 test "in any window, the advice to cover and to widen stays under the ruler" {
   set_time_limit(120s)
   tab = open_tab("/")
-  continue_as(tab, [11, 8, 10, 10, 9, 10, 10, 10, 10, 10, 10])
+  continue_as(tab, each(players.full_village + [18], [1, 14, 12, 16, 15, 0, 17, 12, 2, 3]))
   expect tab.has_text(css(".advice"), "Cover the 2 red seams, and widen")
   expect_clear(tab, [".advice"])
 }

@@ -6,6 +6,9 @@ import ./visits { continue_as, figures, lay_all, lay_at, lose, mats_laid, playin
 
 with test_tabs
 
+// On lake 1 these finish one season, and one more mat at the lake's edge loses the game.
+const nearly_lost = [0, 19, 0, 19, 0, 19, 0]
+
 fn offered(tab: BrowserTab) -> List<Text> { tab.texts(css(".kept p")) }
 
 fn give_up(tab: BrowserTab) {
@@ -98,16 +101,15 @@ test "the ending of a continued game has every turn and its record, and then non
   set_time_limit(120s)
   (theirs, verdict) = each((1, "That's a new record!"), (2, "Your best at this pace is 2 seasons."))
   tab = playing(frame_rate: 10)
-  places = [0, 0, 14, 19, 0, 0, 14, 14]
-  lay_all(tab, Round(1, :lively), places)
+  lay_all(tab, Round(1, :lively), nearly_lost)
   tab.store(:local, "fresh-reeds-records", "\{\"gentle\":0,\"lively\":{theirs}}")
   tab.reload()
   tab.click("Continue")
   tab.press("space")
   wait(2s)
-  expect tab.is_visible("1 season afloat") and tab.is_visible("You laid 9 mats on lake 1.")
+  expect tab.is_visible("1 season afloat") and tab.is_visible("You laid 8 mats on lake 1.")
   expect tab.texts(css(".best")) == [verdict]
-  expect tab.count(css("figure g")) == 9
+  expect tab.count(css("figure g")) == 8
   tab.reload()
   expect tab.is_visible("Start") and not tab.is_visible("Continue")
 }
@@ -116,7 +118,7 @@ test "a continued game that only equaled the record isn't a new one" {
   set_time_limit(120s)
   tab = playing(frame_rate: 10)
   tab.store(:local, "fresh-reeds-records", `{"gentle":0,"lively":1}`)
-  lay_all(tab, Round(1, :lively), [0, 0, 14, 19, 0, 0, 14, 14])
+  lay_all(tab, Round(1, :lively), nearly_lost)
   tab.reload()
   tab.click("Continue")
   tab.press("space")
@@ -126,7 +128,7 @@ test "a continued game that only equaled the record isn't a new one" {
 
 test "a reload doesn't take back the mat that lost the game" {
   tab = open_tab("/")
-  continue_as(tab, [0, 0, 14, 19, 0, 0, 14, 14])
+  continue_as(tab, nearly_lost)
   tab.press("space")
   tab.reload()
   expect tab.is_visible("Start") and not tab.is_visible("Continue")
@@ -215,7 +217,7 @@ test "giving up a game leaves another tab's, even one that's been played alike" 
 test "a game that's lost in one tab was the last to have a mat, so none is kept" {
   losing = open_tab("/")
   losing.resize(520, 320)
-  continue_as(losing, [0, 0, 14, 19, 0, 0, 14, 14])
+  continue_as(losing, nearly_lost)
   losing.press("escape")
   other = playing(address: "/?lake=42")
   other.press("space")
@@ -253,7 +255,7 @@ test "a game of over 200 mats goes on, and its ending pictures them all" {
   tab.resize(520, 320)
   tab.set_frame_rate(10)
   continue_as(tab, places[..places.size - 1])
-  expect figures(tab)[1] == "41"
+  expect figures(tab)[1] == "50"
   lose(tab)
-  expect tab.is_visible("You laid 210 mats on lake 1.") and tab.count(css("figure g")) == 210
+  expect tab.is_visible("You laid 253 mats on lake 1.") and tab.count(css("figure g")) == 253
 }

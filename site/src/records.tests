@@ -58,7 +58,7 @@ test "the game goes on when its record can't be saved" {
 }
 
 // On lake 1 these finish the first season with the fifth mat, and lose the game with the last.
-const one_season = [15, 2, 3, 3, 14, 14, 4, 19, 15]
+const one_season = [0, 19, 0, 19, 0, 19, 0, 19]
 
 test "a game that's worse than another tab's isn't called a new record" {
   set_time_limit(120s)

@@ -47,8 +47,9 @@ test "a worse game leaves the record alone" {
 test "a game that only equals the record isn't a new one" {
   set_time_limit(120s)
   tab = playing()
+  tab.store(:local, "fresh-reeds-records", `{"gentle":0,"lively":1}`)
   lose(tab)
-  expect tab.is_visible("0 seasons afloat") and not tab.is_visible("That's a new record!")
+  expect tab.is_visible("1 season afloat") and not tab.is_visible("That's a new record!")
 }
 
 fn thread(tab: BrowserTab, turn: Int, kind: Str) -> List<Text?> {
@@ -60,7 +61,7 @@ test "the tapestry has a row for each turn, from the bottom up" {
   tab = playing()
   lose(tab)
   expect tab.is_visible("Too many families found no room.")
-  expect tab.count(css("figure g")) == 5
+  expect tab.count(css("figure g")) == 8
   expect thread(tab, 1, "lost") == ["5", "15", "19"]
   expect thread(tab, 1, "ground") == ["0", "15", "19"]
   expect thread(tab, 1, "laid") == ["0", "8", "19"]

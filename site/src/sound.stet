@@ -43,7 +43,7 @@ pub fn play_turn(outcome: Outcome, game: Game) {
 // Steps of the scale. Good news climbs, higher with each mend in a run, and bad news falls.
 fn tune(outcome: Outcome, game: Game) -> List<Int> {
   if game.is_over() { return [8, 7, 6, 5, 4, 3, 1, 0] }
-  if not outcome.departed.is_empty() or outcome.arrival is :turned_away(_) { return [5, 3, 1, 0] }
+  if outcome.lacked_room() { return [5, 3, 1, 0] }
   if outcome.columns_lost > 0 or not outcome.change.drifted.is_empty() { return [3, 1] }
   if seasons.turns_left(game.turn) == seasons.turns_per_season { return [5, 6, 8, 7, 9, 10] }
   if outcome.is_mend { [4 + game.mends, 6 + game.mends] } else { [] }

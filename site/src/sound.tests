@@ -22,7 +22,7 @@ test "an edge that rots away has the tune of a loss, even as a season ends" {
   expect last_tune([14, 6, 10, 10, 6]) == [3, 1]
 }
 
-test "in any game, the tune falls just when ground, a mat or a family is lost" (
+test "in any game, the tune falls just when ground, a mat or a family is lost, or a wait begins" (
   lake: Lake,
   places: List<u8>,
 ) {
@@ -34,6 +34,7 @@ test "in any game, the tune falls just when ground, a mat or a family is lost" (
     is_loss = not game.island.ground.contains(before.island.ground)
       or not game.island.mats.has(outcome.change.laid)
       or game.families_lost > before.families_lost
+      or game.boats.any(boat => not before.boats.has(boat))
 
     notes = tune(outcome, game)
     expect (notes.size > 1 and notes[0] > notes[notes.size - 1]) == is_loss

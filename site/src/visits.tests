@@ -1,5 +1,6 @@
 // Steps that the page tests share.
 import test_tabs { BrowserTab, css, open_tab, wait }
+import ./rules/game { Lake }
 import ./rules/round { Round }
 import ./rules/slide { Pace }
 
@@ -28,6 +29,18 @@ pub fn continue_as(tab: BrowserTab, places: [Int], lake: Int = 1) {
   saved = "\{\"id\":1,\"lake\":{lake},\"pace\":\"lively\",\"places\":[{listed}]}"
   tab.store(:unsent, "fresh-reeds-game", saved)
   tab.click("Continue")
+}
+
+// Goes on from a kept game, by laying the last of these mats.
+pub fn just_after(places: [Int], lake: Lake = 1) -> BrowserTab {
+  tab = open_tab("/")
+  tab.resize(520, 320)
+  tab.set_frame_rate(10)
+  earlier = places[..places.size - 1]
+  continue_as(tab, earlier, lake: lake)
+  round = Round.replay(lake, :lively, earlier) else panic("not a real game")
+  lay_all(tab, round, places[earlier.size..])
+  tab
 }
 
 pub fn figures(tab: BrowserTab) -> List<Text> { tab.texts(css(".figures dd")) }

@@ -2,6 +2,7 @@
 import ./rules/game { Game, Outcome, losses_allowed }
 import ./rules/mat { anchor, columns }
 import ./rules/seasons { Season }
+import ./rules/village { house_width }
 import ./rules/warnings
 
 pub type Tone = plain | good | bad
@@ -26,17 +27,7 @@ pub fn news(outcome: Outcome, game: Game) -> List<Remark> {
 
   var remarks = List<Remark>()
   if island_news(outcome, game) is some(remark) { remarks.push(remark) }
-  if not outcome.departed.is_empty() {
-    leavers = outcome.departed.size.with_noun("family", "families")
-    remarks.push(Remark { text: "No room: {leavers} had to leave.", tone: :bad })
-  }
-
-  match outcome.arrival {
-    :settled(_) => remarks.push(Remark { text: "A new family moves in!", tone: :good })
-    :turned_away(_) =>
-      remarks.push(Remark { text: "No room: the new family turns back.", tone: :bad })
-    :nobody => {}
-  }
+  remarks.append(family_news(outcome, game))
 
   is_new_season = seasons.turns_left(game.turn) == seasons.turns_per_season
   if is_new_season and not game.is_over() { remarks.push(Remark { text: forecast(game.season()) }) }
@@ -45,7 +36,7 @@ pub fn news(outcome: Outcome, game: Game) -> List<Remark> {
 
 fn island_news(outcome: Outcome, game: Game) -> Remark? {
   change = outcome.change
-  if game.island.mats.is_empty() {
+  if game.has_slipped() {
     return Remark { text: "Nothing holds the stake. The island drifts away.", tone: :bad }
   }
 
@@ -70,6 +61,38 @@ fn island_news(outcome: Outcome, game: Game) -> Remark? {
     text: if game.has_long_mat() { "Mended! You've earned a long mat." } else { "Mended!" },
     tone: :good,
   }
+}
+
+fn family_news(outcome: Outcome, game: Game) -> List<Remark> {
+  if game.has_slipped() {
+    everyone = outcome.lost.size.with_noun("family", "families")
+    return [Remark { text: "No room: {everyone} had to leave.", tone: :bad }]
+  }
+
+  var remarks = List<Remark>()
+  if not outcome.displaced.is_empty() {
+    they_take = outcome.displaced.size.with_noun("family takes", "families take")
+    remarks.push(Remark { text: "No room: {they_take} to the boats.", tone: :bad })
+  }
+
+  if not outcome.ashore.is_empty() {
+    they_come = outcome.ashore.size.with_noun("family comes", "families come")
+    remarks.push(Remark { text: "{they_come} ashore!", tone: :good })
+  }
+
+  if not outcome.lost.is_empty() {
+    they_row = outcome.lost.size.with_noun("family rows", "families row")
+    remarks.push(Remark { text: "{they_row} away for good.", tone: :bad })
+  }
+
+  match outcome.arrival {
+    :settled(_) => remarks.push(Remark { text: "A new family moves in!", tone: :good })
+    :waiting(_) =>
+      remarks.push(Remark { text: "No room: the new family waits in its boat.", tone: :bad })
+    :nobody => {}
+  }
+
+  remarks
 }
 
 // The picture in words, for someone who can't see it. Columns are counted from 1 here.
@@ -111,6 +134,17 @@ pub fn advice(game: Game) -> Remark {
     }
   }
 
+  if not game.boats.is_empty() {
+    wanted = room_for_boats(game)
+    return Remark {
+      text: match parting.size {
+        0 => "Widen by {wanted}."
+        1 => "Cover the red seam, and widen by {wanted}."
+        else => "Cover the {parting.size} red seams, and widen by {wanted}."
+      },
+    }
+  }
+
   if shortfall > 0 {
     turns = seasons.turns_left(game.turn)
     when = if turns == 1 { "after this mat" } else { "in {turns} mats" }
@@ -132,4 +166,14 @@ pub fn advice(game: Game) -> Remark {
       else => "Cover the {parting.size} red seams, or as many as you can."
     },
   }
+}
+
+// What it takes to house those with the fewest mats left, who are at the front of the queue.
+fn room_for_boats(game: Game) -> Text {
+  mats = game.boats[0].mats_left(game.turn)
+  families = game.boats.count(boat => boat.mats_left(game.turn) == mats)
+  shortfall = (game.houses.size + families) * house_width - game.island.ground.width()
+  when = if mats == 1 { "with this mat" } else { "within {mats} mats" }
+  needed = shortfall.with_noun("column", "columns")
+  "{needed} {when} to house {families.with_noun("family", "families")}"
 }

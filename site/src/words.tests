@@ -1,4 +1,5 @@
 import ./rules/game { Lake }
+import ./rules/players
 
 // The news of the last of these turns, and the advice for the next.
 fn said_after(lefts: [Int]) -> (List<Text>, Text) {
@@ -34,7 +35,7 @@ test "a mat that floats off doesn't hide an edge that rots away" {
   expect said_after([6]).0 == ["A section drifts away."]
   expect said_after([6, 9, 9, 9, 17]).0 == [
     "That mat floats off, and the edge rots away: 1 column lost.",
-    "No room: the new family turns back.",
+    "No room: the new family waits in its boat.",
     "The dry season: short reeds, but slow rot.",
   ]
 }
@@ -45,7 +46,7 @@ test "the player is told how much room a new family needs, and when" {
     == "A family arrives after this mat. Widen the island by 2 columns."
   expect said_after([15, 6, 6, 6, 6]).0 == [
     "The edge rots away: 1 column lost.",
-    "No room: the new family turns back.",
+    "No room: the new family waits in its boat.",
     "The dry season: short reeds, but slow rot.",
   ]
 }
@@ -55,10 +56,45 @@ test "a red seam and a family with no room are both advised of" {
     == "Cover the red seam, and widen by 2 columns for the family due in 4 mats."
   expect said_after([15, 6, 6, 6]).1
     == "Cover the red seam, and widen by 2 columns for the family due after this mat."
-  expect said_after([10, 8, 10, 10, 9, 10, 10, 10, 10, 10, 10]).1
-    == "Cover the red seam, and widen by 2 columns for the family due in 4 mats."
+  expect said_after([1, 14, 12, 16, 15, 0, 17, 12, 2, 3]).1
+    == "Cover the 2 red seams, and widen by 2 columns for the family due in 5 mats."
+}
+
+test "while anyone waits, the advice is for those with the fewest mats left" {
+  expect said_after([15, 15]).1 == "Widen by 4 columns within 3 mats to house 2 families."
+  expect said_after([15, 15, 10, 3]).1 == "Widen by 2 columns with this mat to house 1 family."
+  expect said_after([7, 18, 8, 8, 18, 15, 18]).1
+    == "Cover the red seam, and widen by 3 columns with this mat to house 1 family."
   expect said_after([11, 8, 10, 10, 9, 10, 10, 10, 10, 10, 10]).1
-    == "Cover the 2 red seams, and widen by 1 column for the family due in 4 mats."
+    == "Cover the 2 red seams, and widen by 1 column within 2 mats to house 1 family."
+  expect said_after(players.full_village + [18]).1
+    == "Cover the 2 red seams, and widen by 7 columns within 3 mats to house 3 families."
+  expect said_after(players.full_village + [18, 15, 9]).1
+    == "Widen by 4 columns with this mat to house 2 families."
+  expect said_after([4, 3, 18, 16, 4, 17, 6, 21, 5, 15]).1.contains("Cover the stake")
+}
+
+test "the families' news is in the order that it happened, between the island's and the season's" {
+  expect said_after([15, 15]).0
+    == ["A section drifts away.", "No room: 2 families take to the boats."]
+  expect said_after([0, 0, 14]).0 == ["2 families come ashore!"]
+  expect said_after([0, 19, 18, 17, 10]).0 == [
+    "1 family comes ashore!",
+    "1 family rows away for good.",
+    "No room: the new family waits in its boat.",
+    "The dry season: short reeds, but slow rot.",
+  ]
+  expect said_after([7, 18, 8, 8, 18, 15, 18, 15]).0 == [
+    "That mat floats off, and the edge rots away: 1 column lost.",
+    "No room: 1 family takes to the boats.",
+    "1 family rows away for good.",
+  ]
+  expect said_after([0, 0, 0, 0, 0]).0.has("2 families row away for good.")
+}
+
+test "when the island slips its stake, one line counts those in houses and in boats" {
+  expect said_after([4, 3, 18, 16, 4, 17, 6, 21, 5, 15, 7]).0
+    == ["Nothing holds the stake. The island drifts away.", "No room: 4 families had to leave."]
 }
 
 test "a bare stake is warned of a turn ahead" {
@@ -86,7 +122,10 @@ test "in any game, the description lists just the seams that a mat has to cross"
     listed = description(game).cut_text("About to open after column ").1 else ""
     seams = listed.replace(".", "").split(',').list().filter_map(it => it.trim().to_int())
     advised = advice(game).text
-    if advised.starts_with("No seam") or advised.starts_with("A family") { expect seams.is_empty() }
+    if ["No seam", "A family", "Widen"].any(it => advised.starts_with(it)) {
+      expect seams.is_empty()
+    }
+
     if advised.starts_with("Cover the") {
       named = if seams.size == 1 { "the red seam" } else { "the {seams.size} red seams" }
       expect advised.starts_with("Cover {named}.") or advised.starts_with("Cover {named},")
@@ -114,7 +153,8 @@ test "in any game, the news begins with lost ground just when some is lost, and 
       .count(it => it)
 
     headline = news(outcome, game).first() else Remark { text: "" }
-    expect (headline.tone == :bad and headline.text.contains(" away")) == (lost > 0)
+    is_of_ground = headline.text.contains("drifts away") or headline.text.contains("rots away")
+    expect (headline.tone == :bad and is_of_ground) == (lost > 0)
     if headline.text.contains("rots away") {
       expect headline.text.cut_text(": ").1 == "{lost.with_noun("column", "columns")} lost."
       expect headline.text.contains("floats off") == not outcome.change.drifted.is_empty()

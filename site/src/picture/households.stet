@@ -23,7 +23,7 @@ pub fn poses(round: Round) -> List<Pose> {
     ground = round.game.island.ground
     center = F64(ground.left + ground.right) / 2.0
     return houses.map(house => staying(house, played, round.since_press))
-      + played.outcome.departed.map(house => leaving(house, center, round.since_press))
+      + played.outcome.displaced.map(house => leaving(house, center, round.since_press))
   }
 
   houses.map(house => Pose { family: house.family, middle: middle_of(house) })

@@ -73,7 +73,7 @@ fn paint_flag(brush: Brush) {
 pub fn paint_newcomers(brush: Brush, round: Round) {
   played = round.last else return paint_approach(brush, round, 1.0)
   match played.outcome.arrival {
-    :turned_away(family) if not round.is_settled() => {
+    :waiting(family) if not round.is_settled() => {
       paint_travelers(brush, family, 1.0 - ease(round.since_press, 0.4, motion.gone_at))
     }
     :settled(family) if not round.is_settled() => {

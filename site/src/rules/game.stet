@@ -1,20 +1,21 @@
 // A whole game: the island, its village and the calendar, one turn at a time.
 import random
 import ./binding { is_anchored }
+import ./boats { Boat }
 import ./island { Change, Island, Wear }
 import ./mat { Span, columns }
 import ./seasons { Season }
 import ./village { House, are_apart, homes_of, house_width, stand_on }
 import ./warnings { Hold }
 
-// The game ends when this many families have had to leave.
+// The game ends when this many families have been lost.
 pub const losses_allowed = 3
 
 // So many mends with nothing adrift earn a mat that's wider by `long_mat_bonus` columns.
 pub const mends_for_long_mat = 3
 pub const long_mat_bonus = 3
 
-pub const most_houses = columns / house_width
+pub const most_families = columns / house_width
 
 // The island that every game starts with, from the lowest mat up. Its first two turns each open
 // one seam, to teach the game.
@@ -30,29 +31,39 @@ pub type Game {
   pub readonly lake: Lake,
   pub readonly island: Island,
   pub readonly houses: List<House>,
+  pub readonly boats: List<Boat> = [],
   pub readonly turn: Size = 0,
   pub readonly mends: Int = 0,
   pub readonly families_seen: Int,
   pub readonly families_lost: Int = 0,
 }
-  // Every house has ground of its own, and every family that ever came is housed or counted lost.
+  // Every house has ground of its own, and every family that came is housed, waiting or lost.
   claim are_apart(@houses) and stand_on(@houses, @island.ground)
-  claim @houses.size + @families_lost == @families_seen
+  claim @houses.size + @boats.size + @families_lost == @families_seen
   // Families are numbered as they come, and none has two houses.
   claim every house in @houses { 0 <= house.family < @families_seen }
   claim every family in 0..@families_seen { homes_of(family, @houses) <= 1 }
   claim @families_seen >= losses_allowed
   claim 0 <= @mends <= mends_for_long_mat
 
-pub type Arrival = nobody | settled(family: Int) | turned_away(family: Int)
+pub type Arrival = nobody | settled(family: Int) | waiting(family: Int)
 
 // What happened in one turn. It's a mend if seams were parting, and no ground was lost.
+// `displaced` has the houses that no longer fit, as they stood. If the island slipped its stake,
+// their families are among the `lost` too.
 pub data Outcome {
   change: Change,
   columns_lost: Int,
   is_mend: Bool,
-  departed: List<House>,
+  displaced: List<House>,
+  ashore: List<Boat>,
+  lost: List<Boat>,
   arrival: Arrival,
+}
+
+// Whether some family took to its boat, or was lost.
+pub fn Outcome.lacked_room(self) -> Bool {
+  not @displaced.is_empty() or not @lost.is_empty() or @arrival is :waiting(_)
 }
 
 pub fn Game.new(lake: Lake) -> Game {
@@ -71,11 +82,13 @@ pub fn Game.new(lake: Lake) -> Game {
 }
 
 pub fn Game.is_over(self) -> Bool {
-  claim result == (@families_seen - @houses.size >= 3)
+  claim result == (@families_seen - @houses.size - @boats.size >= 3)
   claim if @houses.is_empty() { result }
 
   @families_lost >= losses_allowed
 }
+
+pub fn Game.has_slipped(self) -> Bool { @island.mats.is_empty() }
 
 pub fn Game.season(self) -> Season { seasons.season_of(@turn) }
 
@@ -111,12 +124,15 @@ pub proof fn a_lake_deals_the_same_mats(mine: Game, yours: Game) {
   claim mine.mat_width() == yours.mat_width() + (if mine.has_long_mat() { 3 } else { 0 })
 }
 
+// The families in houses and boats together.
+fn Game.families(self) -> Int { @houses.size + @boats.size }
+
 // Whether a family will ask for room when this season ends.
-pub fn Game.expects_family(self) -> Bool { @season().brings_family and @houses.size < most_houses }
+pub fn Game.expects_family(self) -> Bool { @season().brings_family and @families() < most_families }
 
 // The columns that the village needs by the end of this season.
 pub fn Game.columns_needed(self) -> Int {
-  (@houses.size + (if @expects_family() { 1 } else { 0 })) * house_width
+  (@families() + (if @expects_family() { 1 } else { 0 })) * house_width
 }
 
 // Lays this turn's mat, with its left end at `left`.
@@ -153,32 +169,32 @@ pub fn Game.play(edit self, left: Int) -> Outcome {
       == ((old self).hold_of(seam) == :fraying and not result.change.laid.span.crosses(seam))
   }
 
-  // Each family keeps its one house, unless it's among those who leave. Only a newcomer gains one.
+  // Each family keeps its one house, unless it's displaced. Only those who come ashore, or move in,
+  // gain one.
   claim every family: Int {
-    homes_of(family, @houses) + homes_of(family, result.departed)
-      == homes_of(family, old @houses) + (if result.arrival == :settled(family) { 1 } else { 0 })
+    homes_of(family, @houses) + homes_of(family, result.displaced)
+      == homes_of(family, old @houses)
+        + result.ashore.count(boat => boat.family == family)
+        + (if result.arrival == :settled(family) { 1 } else { 0 })
   }
 
-  claim every house in result.departed { old @houses.has(house) }
-  claim @families_lost
-    == old @families_lost
-      + result.departed.size
-      + (if result.arrival is :turned_away(_) { 1 } else { 0 })
+  claim every house in result.displaced { old @houses.has(house) }
+  claim @families_lost == old @families_lost + result.lost.size
 
   // No family is lost while there's room for one more house.
   claim if @families_lost > old @families_lost {
     @island.ground.width() < (@houses.size + 1) * house_width
   }
 
-  // A family comes with the last mat of every other season, until there are 8 houses.
+  // A family comes with the last mat of every other season, until there are 8 of them.
   claim (result.arrival != :nobody)
-    == (@turn % 10 == 5 and old @houses.size < 8 and old @families_lost + result.departed.size < 3)
+    == (@turn % 10 == 5 and old @houses.size + old @boats.size < 8 and @families_lost < 3)
 
   // Covering every red seam is a mend. Anything adrift ends a run of them, and so does a long mat.
   claim result.is_mend
     == (is_heeded and any seam in 0..columns { warnings.is_parting(old @island, seam) })
   claim if result.is_mend {
-    result.change.drifted.is_empty() and result.departed.is_empty()
+    result.change.drifted.is_empty() and result.displaced.is_empty()
   }
 
   spec run = if old @mends == 3 or not result.change.drifted.is_empty() { 0 } else { old @mends }
@@ -204,10 +220,13 @@ pub fn Game.play(edit self, left: Int) -> Outcome {
   @mends = if not change.drifted.is_empty() { 0 } else if is_mend { mends + 1 } else { mends }
   @turn += 1
 
-  departed = village.resettle(edit @houses, @island.ground)
-  @families_lost += departed.size
+  displaced = village.resettle(edit @houses, @island.ground)
+  @boats.append(boats.launch(displaced, @turn))
+  ashore = boats.land(edit @boats, edit @houses, @island.ground)
+  lost = boats.give_up(edit @boats, @turn, @island.mats.is_empty())
+  @families_lost += lost.size
   arrival = if is_arrival_due and not @is_over() { @receive_family() } else { Arrival.nobody }
-  Outcome { change, columns_lost, is_mend, departed, arrival }
+  Outcome { change, columns_lost, is_mend, displaced, ashore, lost, arrival }
 }
 
 // The game that `play` would leave, and what it would return, for claims to compare with.
@@ -224,6 +243,6 @@ fn Game.receive_family(edit self) -> Arrival {
   @families_seen += 1
   if village.welcome(edit @houses, family, @island.ground) { return :settled(family) }
 
-  @families_lost += 1
-  :turned_away(family)
+  @boats.push(Boat { family, since: @turn, from: columns })
+  :waiting(family)
 }

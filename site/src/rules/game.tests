@@ -27,7 +27,7 @@ test "covering the seam is a mend, and stopping just short of it loses the far s
   game = Game(1)
   outcome = game.play(15)
   expect not outcome.is_mend and game.island.ground == Span { left: 5, right: 15 }
-  expect outcome.departed.is_empty() and game.houses.map(house => house.left) == [6, 9, 12]
+  expect outcome.displaced.is_empty() and game.houses.map(house => house.left) == [6, 9, 12]
 }
 
 test "a fourth family settles when the first season ends" {
@@ -37,10 +37,45 @@ test "a fourth family settles when the first season ends" {
   expect game.houses.size == 4 and game.seasons_kept() == 1
 }
 
-test "a family that finds no room is turned away, and counts as lost" {
+// Each waiting family, from the front of the queue, with the mats that it has left.
+fn waiting(game: Game) -> List<(Int, Int)> {
+  game.boats.map(boat => (boat.family, boat.mats_left(game.turn)))
+}
+
+test "a new family that finds no room waits, and isn't lost" {
   var game = played([15, 6, 6, 6])
-  expect game.play(6).arrival == :turned_away(3)
-  expect game.houses.size == 3 and game.families_lost == 1
+  expect game.play(6).arrival == :waiting(3)
+  expect game.houses.size == 3 and waiting(game) == [(3, 3)] and game.families_lost == 0
+}
+
+test "of two that have waited as long, the first to have come lands first, and a last mat is in time" {
+  expect waiting(played([15, 15])) == [(0, 3), (1, 3)]
+  expect waiting(played([15, 15, 10])) == [(1, 2)]
+  expect waiting(played([15, 15, 10, 3])) == [(1, 1)]
+  game = played([15, 15, 10, 3, 4])
+  expect (game.island.ground.width(), game.houses.size, game.families_lost) == (13, 4, 0)
+  expect game.boats.is_empty()
+}
+
+test "a newcomer that has waited its three mats is lost, and not an older family that has just left" {
+  var game = played([7, 18, 8, 8, 18, 15, 18])
+  expect waiting(game) == [(3, 1)]
+  expect game.play(15).lost.map(boat => boat.family) == [3]
+  expect game.houses.size == 2 and waiting(game) is [(_, 3)]
+}
+
+test "those in boats are lost with the rest when the island slips its stake" {
+  var game = played([4, 3, 18, 16, 4, 17, 6, 21, 5, 15])
+  expect game.houses.size == 3 and waiting(game) is [(_, 2)]
+  expect game.play(7).lost.size == 4 and game.boats.is_empty() and game.is_over()
+}
+
+test "no family is due while there are 8, even if 7 of them are in boats" {
+  var game = played(players.full_village + [18, 15])
+  expect waiting(game).map(it => it.1) == [2, 2, 2, 3, 3, 3, 3] and game.columns_needed() == 24
+  first = game.boats[0]
+  outcome = game.play(9)
+  expect outcome.ashore == [first] and outcome.arrival == :nobody
 }
 
 test "a season's first marks come from its own weather" {

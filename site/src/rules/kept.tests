@@ -20,7 +20,7 @@ test "what can't be a game in progress doesn't open" {
     ("[14,", "[18,"),
     ("[14,", "[-1,"),
     ("[14,", "[14.5,"),
-    ("[14,6,10,10,6]", "[0,0,14,19,0,0,14,14,0]"),
+    ("[14,6,10,10,6]", "[0,0,0,0,0,0,0,0]"),
     (`[14,6,10,10,6],"record_set":1`, "[]"),
     (`"record_set":1`, `"record_set":2`),
     (`"record_set":1`, `"record_set":0`),

@@ -4,6 +4,12 @@ import ./game { Game, Lake }
 import ./mat { columns }
 import ./round { Round }
 
+// On lake 1 these leave 8 houses. Mats at 18 and 15 then put 7 of the families in boats.
+pub const full_village: List<Int> = [
+  8, 8, 2, 6, 1, 14, 17, 21, 10, 16, 18, 1, 6, 0, 13, 17, 9, 14, 4, 1, 0, 4, 17, 9, 8, 12, 15, 19,
+  0, 4, 7, 18, 13, 9, 5, 0, 4, 19, 13, 8, 16, 0, 3, 12, 17, 14, 8, 8, 1, 0, 18, 16,
+]
+
 // Tries each place for the mat, and likes wide ground first, and then seams that will last.
 pub fn best_place(game: Game) -> Int {
   var best = 0, best_score = -1

@@ -76,8 +76,8 @@ pub fn Round.advance(edit self, seconds: F64) {
 // How long the last turn takes to watch. It's longer when something or someone comes or goes.
 fn Round.settling_time(self) -> F64 {
   outcome = @last?.outcome else return 0.0
-  is_loss = not outcome.change.drifted.is_empty() or not outcome.departed.is_empty()
-  if is_loss or outcome.arrival != :nobody { 1.7 } else { 0.65 }
+  is_loss = not outcome.change.drifted.is_empty() or outcome.lacked_room()
+  if is_loss or not outcome.ashore.is_empty() or outcome.arrival != :nobody { 1.7 } else { 0.65 }
 }
 
 pub fn Round.is_settled(self) -> Bool { @since_press >= @settling_time() }

@@ -73,6 +73,6 @@ test "a replay of any game is that game, with its next mat at the lake's edge" (
 test "a replay refuses a mat that's outside the lake, or laid after the game was lost" {
   expect Round.replay(1, :lively, [17, 19]) is not none
   expect Round.replay(1, :lively, [each(-1, 18, Int.max_value())]) is none
-  expect Round.replay(1, :lively, [0, 0, 14, 19, 0, 0, 14, 14, 0]) is not none
-  expect Round.replay(1, :lively, [0, 0, 14, 19, 0, 0, 14, 14, 0, 10]) is none
+  expect Round.replay(1, :lively, [0, 0, 0, 0, 0, 0, 0, 0]) is not none
+  expect Round.replay(1, :lively, [0, 0, 0, 0, 0, 0, 0, 0, 10]) is none
 }

@@ -1,5 +1,5 @@
 // The houses on top of the island. They're light, so their families carry them inward when the
-// ground goes from under them, and only leave when there isn't room for everyone.
+// ground goes from under them, and only take to the boats when there isn't room for everyone.
 import ./mat { Span }
 
 pub const house_width = 3
