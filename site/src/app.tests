@@ -143,6 +143,13 @@ test "the game waits while the help is open, and goes on from the same place" {
   expect tab.texts(css(".news p")) == ["Mended!"]
 }
 
+test "the help explains the boats" {
+  tab = open_tab("/")
+  tab.click("How to play")
+  expect tab.has_text(css(".help"), "A family with no room waits in its boat for 3 mats")
+  expect tab.has_text(css(".help"), "The game ends when 3 families are lost.")
+}
+
 test "closing the help on the title screen doesn't start a game" {
   tab = open_tab("/")
   tab.click("How to play")

@@ -1,6 +1,7 @@
 // How to play, with a small picture for each rule.
 import widgets/dialog
 import widgets/shortcuts
+import ./rules/boats { patience }
 import ./rules/game { losses_allowed, mends_for_long_mat }
 import ./keys
 import ./rules/seasons { turns_per_season }
@@ -38,12 +39,23 @@ pub view Help(on.close) {
       </Rule>
       <Rule
         title="Keep room."
-        text="A house needs {house_width} columns, and a new family comes every other season. The game ends when {losses_allowed} families have found no room."
+        text="A house needs {house_width} columns, and a new family comes every other season."
       >
         <path d="M29 38v-14h22v14z" fill="#e9c874"/>
         <path d="M24 26l16-17l16 17z" fill="#c8994a"/>
         <path d="M37 38v-9h6v9z" fill="#e5397a"/>
         <Bundle x={22} y={38} width={36} color="#5fae3e"/>
+      </Rule>
+      <Rule
+        title="Bring them ashore."
+        text="A family with no room waits in its boat for {patience} mats, and its number counts them down. Widen the island in time and it comes ashore, the longest waiting first. If not, it rows away for good. The game ends when {losses_allowed} families are lost."
+      >
+        <path d="M40 24v18" stroke="#5d3f24" stroke-width="2"/>
+        <rect x="29" y="6" width="22" height="22" rx="4" fill="#fff6dc" stroke="#5d3f24"/>
+        <text x="40" y="23" text-anchor="middle" font-size="17" font-weight="700" fill="#0b2238">
+          "{patience}"
+        </text>
+        <path d="M12 30q1 20 28 19q27 1 28-17q-6 9-28 8q-22 1-28-10z" fill="#e9c874" stroke="#8a6230"/>
       </Rule>
       <Rule
         title="Last the seasons."

@@ -45,6 +45,7 @@ fn tune(outcome: Outcome, game: Game) -> List<Int> {
   if game.is_over() { return [8, 7, 6, 5, 4, 3, 1, 0] }
   if outcome.lacked_room() { return [5, 3, 1, 0] }
   if outcome.columns_lost > 0 or not outcome.change.drifted.is_empty() { return [3, 1] }
+  if not outcome.ashore.is_empty() { return [3, 5, 6, 8] }
   if seasons.turns_left(game.turn) == seasons.turns_per_season { return [5, 6, 8, 7, 9, 10] }
   if outcome.is_mend { [4 + game.mends, 6 + game.mends] } else { [] }
 }

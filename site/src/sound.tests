@@ -22,6 +22,11 @@ test "an edge that rots away has the tune of a loss, even as a season ends" {
   expect last_tune([14, 6, 10, 10, 6]) == [3, 1]
 }
 
+test "coming ashore has a rising tune, unless the turn has bad news too" {
+  expect last_tune([15, 15, 10]) == [3, 5, 6, 8]
+  expect last_tune([0, 19, 18, 17, 10]) == [5, 3, 1, 0]
+}
+
 test "in any game, the tune falls just when ground, a mat or a family is lost, or a wait begins" (
   lake: Lake,
   places: List<u8>,
@@ -38,5 +43,6 @@ test "in any game, the tune falls just when ground, a mat or a family is lost, o
 
     notes = tune(outcome, game)
     expect (notes.size > 1 and notes[0] > notes[notes.size - 1]) == is_loss
+    if not is_loss and not outcome.ashore.is_empty() { expect notes[0] < notes[notes.size - 1] }
   }
 }

@@ -103,7 +103,13 @@ pub fn description(game: Game) -> Text {
   houses = game.houses.size.with_noun("house", "houses")
   seams = warnings.parting_seams(game.island).map(seam => "{seam}").join(", ")
   warning = if seams.is_empty() { "" } else { " About to open after column {seams}." }
-  "An island on columns {ground.left + 1} to {ground.right}, with {houses}.{warning}"
+  waiting = match game.boats.size {
+    0 => ""
+    1 => " 1 family waits in a boat."
+    else => " {game.boats.size} families wait in boats."
+  }
+
+  "An island on columns {ground.left + 1} to {ground.right}, with {houses}.{waiting}{warning}"
 }
 
 // The most pressing thing to do with this turn's mat.

@@ -97,6 +97,17 @@ test "when the island slips its stake, one line counts those in houses and in bo
     == ["Nothing holds the stake. The island drifts away.", "No room: 4 families had to leave."]
 }
 
+test "the description counts those who wait" {
+  var game = Game(1)
+  _ = game.play(15)
+  expect not description(game).contains("boat")
+  _ = game.play(15)
+  expect description(game)
+    == "An island on columns 11 to 15, with 1 house. 2 families wait in boats."
+  _ = game.play(10)
+  expect description(game).contains("with 2 houses. 1 family waits in a boat.")
+}
+
 test "a bare stake is warned of a turn ahead" {
   var game = Game(1)
   _ = game.play(7)
