@@ -1,0 +1,86 @@
+// Slow models of the families, which take nothing from the game but its width and who's displaced.
+import random
+import ./game { Game, Lake }
+import ./kept { Kept }
+import ./mat { columns }
+import ./players
+
+type Place = housed | waited(mats: Int) | lost
+
+// The ticket's four steps, where `places` has every family in the order that they came.
+fn model_turn(edit places: List<Place>, displaced: [Int], width: Int, mats_laid: Int) {
+  is_due = mats_laid % 10 == 5 and places.count(it => it != :lost) < 8
+  for edit place in places {
+    if place is :waited(mats) { place = :waited(mats + 1) }
+  }
+
+  expect displaced.size == max(places.count(it => it == :housed) - width / 3, 0)
+  for family in displaced { places[family] = :waited(0) }
+
+  for mats in reverse 0..=3 {
+    for family in 0..places.size {
+      if places[family] == :waited(mats) and has_room(places, width) { places[family] = :housed }
+    }
+  }
+
+  for edit place in places {
+    if place == :waited(3) or width == 0 { place = :lost }
+  }
+
+  if is_due and places.count(it => it == :lost) < 3 {
+    places.push(if has_room(places, width) { Place.housed } else { Place.waited(0) })
+  }
+}
+
+fn has_room(places: [Place], width: Int) -> Bool {
+  3 * places.count(it => it == :housed) + 3 <= width
+}
+
+fn places_in(game: Game) -> List<Place> {
+  var places = List.filled(game.families_seen, Place.lost)
+  for house in game.houses { places[house.family] = :housed }
+  for boat in game.boats { places[boat.family] = :waited(3 - boat.mats_left(game.turn)) }
+
+  places
+}
+
+// This hand is steady for a while, so that villages of every size get into trouble.
+fn next_place(game: Game, steady_turns: Int) -> Int {
+  var hand = random.stream(steady_turns, game.turn)
+  if game.turn < steady_turns % 64 or hand.below(3) == 0 { return players.best_place(game) }
+  hand.below(columns - game.mat_width() + 1)
+}
+
+test "in any game, each family is where the model has it" (lake: Lake, steady_turns: u8) {
+  set_time_limit(120s)
+  var game = Game(lake), places = List.filled(3, Place.housed)
+  while not game.is_over() {
+    displaced = game.play(next_place(game, steady_turns)).displaced.map(house => house.family)
+    model_turn(edit places, displaced, game.island.ground.width(), game.turn)
+    expect places_in(game) == places
+    expect game.families_lost == places.count(it => it == :lost)
+  }
+}
+
+test "any game that was still going before families could wait still opens" (
+  lake: Lake,
+  steady_turns: u8,
+) {
+  set_time_limit(120s)
+  var game = Game(lake), places = List<Int>(), houses = 3, lost = 0
+  loop {
+    left = next_place(game, steady_turns)
+    _ = game.play(left)
+
+    // Then, whoever had no room was lost at once.
+    asking = houses + (if game.turn % 10 == 5 and houses < 8 { 1 } else { 0 })
+    houses = min(asking, game.island.ground.width() / 3)
+    lost += asking - houses
+    if lost >= 3 { break }
+    expect game.families_lost <= lost
+    places.push(left)
+  }
+
+  record_set = if places.size >= 5 { some(Int(places.size / 5)) } else { none }
+  expect Kept { id: 1, lake, pace: :lively, places, record_set }.round()?.game.turn == places.size
+}
