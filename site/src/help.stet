@@ -55,7 +55,11 @@ pub view Help(on.close) {
         <text x="40" y="23" text-anchor="middle" font-size="17" font-weight="700" fill="#0b2238">
           "{patience}"
         </text>
-        <path d="M12 30q1 20 28 19q27 1 28-17q-6 9-28 8q-22 1-28-10z" fill="#e9c874" stroke="#8a6230"/>
+        <path
+          d="M12 30q1 20 28 19q27 1 28-17q-6 9-28 8q-22 1-28-10z"
+          fill="#e9c874"
+          stroke="#8a6230"
+        />
       </Rule>
       <Rule
         title="Last the seasons."

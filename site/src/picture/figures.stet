@@ -74,6 +74,8 @@ fn paint_person(brush: Brush, family: Int) {
   brush.line([(sway - 0.15, -0.83), (sway + 0.15, -0.83)], "#33241c", 0.035)
 }
 
+pub const boat_length = 4.0
+
 // A reed boat with both ends curled up. The origin is the middle of its waterline.
 pub fn paint_boat(brush: Brush) {
   pen = brush.pen

@@ -1,4 +1,5 @@
-import ../rules/game { Lake }
+import random
+import ../rules/game { Game, Lake }
 import ../rules/players
 import ./households
 import ./layout { Height, Layout, Width }
@@ -73,7 +74,10 @@ test "in any game, each post ends in a mat, and a house at rest has all four" (
     ribbons = motion.ribbons(round)
     for pose in households.poses(round) {
       footing = households.footing(layout, round, ribbons, pose)
-      if round.is_settled() { expect footing.posts.size == 4 }
+      if round.is_settled() {
+        expect footing.posts.size == if pose.mats_left is none { 4 } else { 0 }
+      }
+
       for (x, foot) in footing.posts {
         is_in_mat = List.filled_by(ribbons.size, index => {
           ribbon = ribbons[index]
@@ -87,4 +91,50 @@ test "in any game, each post ends in a mat, and a house at rest has all four" (
       }
     }
   })
+}
+
+// Mats, houses and signs are all over the island's columns, so it's enough to keep off those.
+fn expect_boats_clear(round: Round, layout: Layout) {
+  game = round.game
+  var taken: List<(F64, F64)> = [(F64(game.island.ground.left), F64(game.island.ground.right))]
+  if game.expects_family() { taken.push((21.85, 25.5)) }
+  boats = households.poses(round).filter(pose => pose.boat > 0.0)
+  expect boats.size == game.boats.size
+  for boat in game.boats {
+    pose = boats.first_where(it => it.family == boat.family) else panic("a boat isn't drawn")
+    expect pose.mats_left == boat.mats_left(game.turn) and pose.opacity == 1.0
+
+    // This takes in the hull's outline.
+    (left, right) = (pose.middle - 2.05 * pose.size, pose.middle + 2.05 * pose.size)
+    expect layout.x(left) > 0.0 and layout.x(right) < layout.width
+    expect taken.all(other => right < other.0 or other.1 < left)
+    taken.push((left, right))
+
+    floor = households.footing(layout, round, motion.ribbons(round), pose).floor
+    board = households.board(layout, pose, floor)
+    expect layout.y(floor) + 0.5 * layout.column < layout.ruler() - 4.0
+    expect layout.x(left) < board.x - board.reach and board.x + board.reach < layout.x(right)
+    expect board.y - board.reach > layout.y(layout.rail() + 0.5)
+    expect 16.0 <= board.side <= 2.0 * board.reach
+  }
+}
+
+test "in any game and window, each boat and its number are clear of everything else" (
+  lake: Lake,
+  steady_turns: u8,
+  width: Width,
+  height: Height,
+) {
+  set_time_limit(120s)
+  var round = Round(lake, :lively), hand = random.new(lake)
+  while not round.game.is_over() {
+    is_steady = round.game.turn < steady_turns % 64 or hand.below(2) == 0
+    players.press_at(
+      edit round,
+      if is_steady { players.best_place(round.game) } else { hand.below(22) },
+    )
+    round.advance(2.0)
+    expect_boats_clear(round, Layout(F64(width), F64(height)))
+    expect_boats_clear(round, Layout(320.0, 454.0))
+  }
 }

@@ -6,8 +6,8 @@ import ../rules/seasons { turns_left, turns_per_season }
 import ./brush { Brush }
 import ./curves { ease, mix }
 import ./figures
-import ./households { Footing, Pose }
-import ./motion
+import ./households { Board, Footing, Pose }
+import ./moorings { newcomer_stop }
 import ./stack { Ribbon }
 import ./water
 
@@ -33,10 +33,37 @@ fn paint_house(brush: Brush, pose: Pose, footing: Footing) {
     }
   })
 
+  if pose.mats_left is some(mats_left) {
+    board = households.board(layout, pose, footing.floor)
+    brush.faded(pose.afloat, () => paint_board(brush, board, floor, mats_left))
+  }
+
   brush.at(layout.x(pose.middle), floor, layout.column * pose.size, () => {
     figures.paint_house(brush, pose.family)
     brush.faded(pose.boat, () => brush.at(0.0, 0.15, 1.0, () => figures.paint_boat(brush)))
   })
+}
+
+// A last mat's board is white on red, and throbs.
+fn paint_board(brush: Brush, board: Board, floor: F64, mats_left: Int) {
+  Board { x, y, side, reach } = board
+  pen = brush.pen
+  is_last = mats_left == 1
+  brush.line([(x, y), (x, floor)], "#5d3f24", side * 0.07)
+  if is_last {
+    glow = reach * (0.92 + 0.08 * (brush.time * 7.0).cos())
+    brush.oval(x, y, glow, glow, "rgb(255 61 31 / 0.5)")
+  }
+
+  pen.begin_path()
+  pen.round_rect(x - side * 0.46, y - side * 0.46, side * 0.92, side * 0.92, side * 0.16)
+  pen.fill_style = if is_last { "#c81e0f" } else { "#fff6dc" }
+  pen.fill()
+  brush.stroke(if is_last { "white" } else { "#5d3f24" }, side * 0.07)
+  pen.font = "800 {(side * 0.76).round()}px system-ui, sans-serif"
+  pen.text_align = :center
+  pen.fill_style = if is_last { "white" } else { "#0b2238" }
+  pen.fill_text("{mats_left}", x, y + side * 0.27)
 }
 
 pub fn paint_stake(brush: Brush) {
@@ -69,14 +96,11 @@ fn paint_flag(brush: Brush) {
   }
 }
 
-// A family that's on its way comes nearer with each turn, and goes back if it finds no room.
+// A family that's on its way comes nearer with each turn, until it has a house or a berth.
 pub fn paint_newcomers(brush: Brush, round: Round) {
   played = round.last else return paint_approach(brush, round, 1.0)
   match played.outcome.arrival {
-    :waiting(family) if not round.is_settled() => {
-      paint_travelers(brush, family, 1.0 - ease(round.since_press, 0.4, motion.gone_at))
-    }
-    :settled(family) if not round.is_settled() => {
+    :settled(family) | :waiting(family) if not round.is_settled() => {
       brush.faded(
         1.0 - ease(round.since_press, 0.4, 0.9),
         () => paint_travelers(brush, family, 1.0),
@@ -98,7 +122,7 @@ fn paint_travelers(brush: Brush, family: Int, nearness: F64) {
   y = layout.waterline - layout.unit() * mix(0.85, 0.3, nearness) + (brush.time * 1.8).sin()
   brush.faded(ease(nearness, 0.0, 0.2), () => {
     brush.at(
-      layout.x(mix(24.6, 23.4, nearness)),
+      layout.x(mix(24.6, newcomer_stop, nearness)),
       y,
       layout.column * mix(0.3, 0.75, nearness),
       () => { figures.paint_travelers(brush, family) },
