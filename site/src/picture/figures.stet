@@ -94,6 +94,11 @@ pub fn paint_boat(brush: Brush) {
   }
 }
 
+// The oar of the person beside a house. `stroke` goes from -1 to 1.
+pub fn paint_oar(brush: Brush, stroke: F64) {
+  brush.line([(0.95 - 0.2 * stroke, -0.85), (0.75 + 0.55 * stroke, 0.6)], timber, 0.08)
+}
+
 pub fn paint_travelers(brush: Brush, family: Int) {
   brush.at(-0.5, -0.12, 1.2, () => paint_person(brush, family))
   brush.at(0.25, -0.12, 0.85, () => paint_person(brush, family + 3))

@@ -58,3 +58,57 @@ test "in any game, those who leave sail outward if they can, and the rest end up
       == staying.map(it => Pose { family: it.family, middle: F64(it.left) + 1.5 })
   }
 }
+
+fn pose_of(family: Int, round: Round) -> Pose {
+  [pose] = poses(round).filter(it => it.family == family) else panic("not drawn once")
+  pose
+}
+
+test "a family rows to the shore, and its house is lifted onto the island" {
+  var round = after_laying([15, 15, 10])
+  berth = pose_of(0, round).middle
+  round.advance(1.0)
+  alongside = pose_of(0, round)
+  expect (berth, alongside.middle, alongside.boat, alongside.afloat) == (1.1, 18.0, 1.0, 1.0)
+  round.advance(0.3)
+  expect pose_of(0, round).raised > 0.5
+  round.advance(0.5)
+  expect pose_of(0, round) == Pose { family: 0, middle: 15.5 }
+}
+
+test "a lost family rows into the distance, with no number" {
+  var round = after_laying([7, 18, 8, 8, 18, 15, 18, 15])
+  start = pose_of(3, round)
+  round.advance(1.2)
+  far = pose_of(3, round)
+  expect far.size < start.size / 2.0 and far.raised > 0.5 and far.middle > start.middle
+  expect (far.boat, far.opacity, far.mats_left) == (1.0, 1.0, none)
+  round.advance(0.6)
+  expect poses(round).all(it => it.family != 3)
+}
+
+test "in any game, no family jumps from one frame to the next, or vanishes before it has faded" (
+  lake: Lake,
+  places: List<u8>,
+) {
+  set_time_limit(120s)
+  var round = Round(lake, :lively), last_frame = poses(round)
+  for place in places {
+    if round.game.is_over() { return }
+    players.press_at(edit round, place)
+    for _ in 0..90 {
+      frame = poses(round)
+      for earlier in last_frame {
+        if frame.first_where(it => it.family == earlier.family) is some(pose) {
+          expect pose.middle.is_near(earlier.middle, 1.2) and pose.size.is_near(earlier.size, 0.07)
+          expect pose.afloat.is_near(earlier.afloat, 0.06)
+        } else {
+          expect earlier.opacity < 0.06
+        }
+      }
+
+      last_frame = frame
+      round.advance(0.02)
+    }
+  }
+}

@@ -40,7 +40,12 @@ fn paint_house(brush: Brush, pose: Pose, footing: Footing) {
 
   brush.at(layout.x(pose.middle), floor, layout.column * pose.size, () => {
     figures.paint_house(brush, pose.family)
-    brush.faded(pose.boat, () => brush.at(0.0, 0.15, 1.0, () => figures.paint_boat(brush)))
+    brush.faded(pose.boat, () => {
+      brush.at(0.0, 0.15, 1.0, () => figures.paint_boat(brush))
+
+      // The oar only swings while the boat is moving, along the shore or away from it.
+      figures.paint_oar(brush, (2.5 * pose.middle + 24.0 * pose.raised).sin())
+    })
   })
 }
 
