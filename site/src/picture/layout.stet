@@ -45,8 +45,9 @@ fn Layout.stagger(self) -> F64 {
   if across > @column { (across * across - @column * @column).sqrt() } else { 0.0 }
 }
 
-// The top of the flag, and the side of one of its 7 by 7 squares.
-pub fn Layout.flag(self) -> F64 { @y(@rail() + 1.0) }
+// The top of the flag, and the side of one of its 7 by 7 squares. It flies over the sliding mat,
+// since the signs and the roofs take all the room below.
+pub fn Layout.flag(self) -> F64 { @y(@rail() - 0.5) - 8.0 * @flag_square() }
 
 pub fn Layout.flag_square(self) -> F64 { @column * 0.085 }
 

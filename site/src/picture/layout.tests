@@ -6,7 +6,7 @@ test "an upright phone has thick mats and large signs" {
   expect (layout.column, layout.layer.round(), layout.sign_size()) == (15.0, 30.0, 12.0)
 }
 
-test "in any window, no sign touches its neighbors or the sliding mat" (
+test "in any window, no sign touches its neighbors, the sliding mat or the flag" (
   width: Width,
   height: Height,
 ) {
@@ -17,6 +17,7 @@ test "in any window, no sign touches its neighbors or the sliding mat" (
   for seam in 1..25 {
     (x, y) = layout.sign(seam)
     expect y - radius > layout.y(layout.rail() + 0.5)
+    expect y - radius > layout.flag() + 7.65 * layout.flag_square()
     for other in seam + 1..25 {
       expect (layout.sign(other).0 - x).hypot(layout.sign(other).1 - y) > 2.0 * radius
     }
