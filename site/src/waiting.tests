@@ -1,0 +1,172 @@
+// Families waiting in their boats, as the page shows them. Every game here is on lake 1.
+import test_tabs { BrowserTab, TestColor, css, open_tab, wait }
+import ./picture/households { Board }
+import ./picture/layout { Layout }
+import ./rules/players { full_village }
+import ./rules/round { Round }
+import ./visits { figures, just_after, lay_all, playing }
+
+with test_tabs
+
+fn news(tab: BrowserTab) -> List<Text> { tab.texts(css(".news p")) }
+
+fn advice(tab: BrowserTab) -> Text { tab.texts(css(".advice")).join("") }
+
+fn has_houses(tab: BrowserTab, count: Int) -> Bool {
+  tab.name_of(css("canvas")).contains("with {count} house")
+}
+
+fn replayed(places: [Int]) -> Round {
+  Round.replay(1, :lively, places) else panic("not a real game")
+}
+
+// The numbers that are painted on the boats, from left to right, once these mats have settled.
+fn numbers(tab: BrowserTab, places: [Int], width: Int = 390, height: Int = 800) -> List<Int> {
+  wait(1800ms)
+  tab.resize(width, height)
+  wait(100ms)
+  layout = Layout(F64(width), F64(height))
+  round = replayed(places)
+  households.poses(round).filter(pose => pose.boat == 1.0).map(pose => {
+    floor = households.footing(layout, round, [], pose).floor
+    number_on(tab, households.board(layout, pose, floor))
+  })
+}
+
+// A last mat has a red board. A little below its middle, a 3 has its ink further right than a 2
+// has.
+fn number_on(tab: BrowserTab, board: Board) -> Int {
+  Board { x, y, side, .. } = board
+  row = List.filled_by(
+    11,
+    step => tab.color_at(css("canvas"), x + side * 0.07 * F64(step - 5), y + side * 0.09),
+  )
+  is_red = row[0].r > 170 and row[0].g < 110
+  ink = List.filled_by(11, step => Int(step)).filter(step => (row[step].g > 150) == is_red)
+  expect 1 <= ink.size <= 5
+  if is_red { 1 } else if ink[0] <= 5 { 2 } else { 3 }
+}
+
+test "two families take to the boats, and time alone doesn't use up their wait" {
+  set_time_limit(300s)
+  tab = playing(frame_rate: 10)
+  lay_all(tab, Round(1, :lively), [15, 15])
+  expect news(tab) == ["A section drifts away.", "No room: 2 families take to the boats."]
+  expect figures(tab)[2..4] == ["5 need 12", "0 of 3"]
+  expect advice(tab) == "Widen by 4 columns within 3 mats to house 2 families."
+  expect tab.name_of(css("canvas")).ends_with("with 1 house. 2 families wait in boats.")
+  expect numbers(tab, [15, 15]) == [3, 3]
+
+  tab.set_frame_rate(1)
+  tab.press("escape")
+  wait(1m)
+  tab.press("escape")
+  wait(1m)
+  expect numbers(tab, [15, 15]) == [3, 3]
+}
+
+test "a family that comes ashore on its last mat isn't lost, and a newcomer moves in after it" {
+  set_time_limit(120s)
+  first = just_after([15, 15, 10])
+  expect news(first) == ["1 family comes ashore!"] and first.count(css(".news .tone-good")) == 1
+  expect numbers(first, [15, 15, 10]) == [2]
+  first.close()
+
+  tab = just_after([15, 15, 10, 3, 4])
+  expect news(tab) == [
+    "1 family comes ashore!",
+    "A new family moves in!",
+    "The dry season: short reeds, but slow rot.",
+  ]
+  expect figures(tab)[2..4] == ["13 need 12", "0 of 3"]
+  expect has_houses(tab, 4) and not tab.name_of(css("canvas")).contains("boat")
+}
+
+test "the boats end up the same, with or without a reload straight after each mat" {
+  set_time_limit(120s)
+  reloads = each(false, true)
+  places = [0, 19, 18, 17, 10]
+  tab = playing(frame_rate: 10)
+  if reloads {
+    for laid, place in places {
+      lay_all(tab, replayed(places[..laid]), [place])
+      tab.reload()
+      tab.click("Continue")
+    }
+  } else {
+    lay_all(tab, Round(1, :lively), places)
+  }
+
+  expect (tab.stored(:unsent, "fresh-reeds-game") else "").contains("[0,19,18,17,10]")
+  expect figures(tab)[2..4] == ["7 need 9", "1 of 3"]
+  expect has_houses(tab, 2) and numbers(tab, places) == [3]
+}
+
+test "one family rows away as another takes to the boats" {
+  set_time_limit(120s)
+  places = [7, 18, 8, 8, 18, 15, 18, 15]
+  tab = just_after(places)
+  expect has_houses(tab, 2) and numbers(tab, places) == [3]
+}
+
+test "the game goes on with two families lost, and ends as a third rows away" {
+  set_time_limit(120s)
+  first = just_after([0, 0, 0, 0, 0])
+  expect news(first).has("2 families row away for good.")
+  expect news(first).has("No room: the new family waits in its boat.")
+  expect figures(first)[3] == "2 of 3" and advice(first).contains("within 3 mats")
+  first.close()
+
+  tab = just_after([0, 0, 0, 0, 0, 0, 0, 0])
+  expect news(tab).last() == "1 family rows away for good."
+  wait(2s)
+  expect tab.is_visible("Too many families found no room.")
+  expect tab.is_visible("1 season afloat") and tab.is_visible("You laid 8 mats on lake 1.")
+  tab.reload()
+  expect tab.is_visible("Start") and not tab.is_visible("Continue")
+}
+
+test "the stake's warning comes before a boat's advice, and the boat is lost with the island" {
+  set_time_limit(120s)
+  places: List<Int> = [4, 3, 18, 16, 4, 17, 6, 21, 5, 15]
+  first = just_after(places)
+  expect has_houses(first, 3) and numbers(first, places) == [2]
+  expect advice(first).starts_with("The last mat on the stake is rotting.")
+  first.close()
+
+  tab = just_after(places + [7])
+  expect news(tab).last() == "No room: 4 families had to leave."
+  wait(2s)
+  expect tab.is_visible("The island slipped its stake.") and tab.is_visible("2 seasons afloat")
+}
+
+test "seven boats can be read in a wide window and on a phone, and a last mat is red" {
+  set_time_limit(120s)
+  (width, height) = each((1280, 720), (390, 800))
+  first = just_after(full_village + [18, 15])
+  expect has_houses(first, 1) and figures(first)[2] == "5 need 24"
+  expect numbers(first, full_village + [18, 15], width: width, height: height)
+    == [2, 2, 2, 3, 3, 3, 3]
+  first.close()
+
+  tab = just_after(full_village + [18, 15, 9])
+  expect news(tab) == ["1 family comes ashore!", "The rains are here. Two mats may rot at once."]
+  expect numbers(tab, full_village + [18, 15, 9], width: width, height: height)
+    == [1, 1, 2, 2, 2, 2]
+}
+
+test "a game and a record that were kept before families could wait are still there" {
+  tab = open_tab("/")
+  tab.store(:local, "fresh-reeds-records", `{"gentle":0,"lively":4}`)
+  tab.store(
+    :unsent,
+    "fresh-reeds-game",
+    `{"id":7,"lake":1,"pace":"lively","places":[0,0,14],"record_set":null}`,
+  )
+  tab.reload()
+  expect tab.is_visible("Lake 1, lively pace, 3 mats laid.")
+  expect tab.is_visible("Your best at this pace is 4 seasons.")
+  tab.click("Continue")
+  expect figures(tab)[2..4] == ["11 need 12", "0 of 3"]
+  expect has_houses(tab, 3) and not tab.name_of(css("canvas")).contains("boat")
+}
