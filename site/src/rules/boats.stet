@@ -1,6 +1,6 @@
 // The families that have no room, and queue in their boats for some.
 import ./mat { Span }
-import ./village { House, are_apart, room_on, stand_on }
+import ./village { House, are_apart, homes_of, room_on, stand_on }
 
 // A family waits through this many mats.
 pub const patience = 3
@@ -12,19 +12,128 @@ pub data Boat { family: Int, since: Size, from: Int }
 // How many more mats it will wait through, once `turn` of them have been laid.
 pub fn Boat.mats_left(self, turn: Size) -> Int { @since + patience - turn }
 
+// It has waited longer, or just as long and came to the lake first.
+pub spec fn goes_before(boat: Boat, other: Boat) -> Bool {
+  boat.since < other.since or (boat.since == other.since and boat.family <= other.family)
+}
+
+pub spec fn is_in_order(queue: [Boat]) -> Bool {
+  every later in 0..queue.size {
+    every earlier in 0..later { goes_before(queue[earlier], queue[later]) }
+  }
+}
+
+pub spec fn all_go_before(front: [Boat], back: [Boat]) -> Bool {
+  every boat in front {
+    every other in back { goes_before(boat, other) }
+  }
+}
+
+// How many of these boats are this family's.
+pub spec fn boats_of(family: Int, queue: [Boat]) -> Int {
+  claim (result > 0) == any boat in queue { boat.family == family }
+
+  queue.count(boat => boat.family == family)
+}
+
+// What a mat does to the families that are already here. Returns the houses that no longer fit, the
+// boats that came ashore, and the boats that were lost.
+pub fn settle(
+  edit queue: List<Boat>,
+  edit houses: List<House>,
+  ground: Span,
+  turn: Size,
+) -> (List<House>, List<Boat>, List<Boat>) {
+  proved require are_apart(houses) and is_in_order(queue) and houses.size + queue.size <= 8
+  proved require every boat in queue { 1 <= turn - boat.since <= 3 }
+  proved require every family: Int { homes_of(family, houses) + boats_of(family, queue) <= 1 }
+  claim are_apart(houses) and stand_on(houses, ground) and is_in_order(queue)
+  claim houses.size + queue.size + result.2.size == old houses.size + old queue.size
+  claim (queue.is_empty() and result.2.is_empty()) or houses.size >= room_on(ground)
+  claim every house in result.0 { old houses.has(house) }
+  claim if stand_on(old houses, ground) { result.0.is_empty() }
+  claim every family: Int {
+    homes_of(family, houses) + homes_of(family, result.0)
+      == homes_of(family, old houses) + boats_of(family, result.1)
+  }
+
+  claim every family: Int {
+    boats_of(family, queue) + boats_of(family, result.1) + boats_of(family, result.2)
+      == boats_of(family, old queue) + homes_of(family, result.0)
+  }
+
+  claim every boat in queue { 0 <= turn - boat.since < 3 }
+  claim every boat in queue {
+    old queue.has(boat) or (boat.since == turn and boats_of(boat.family, old queue) == 0)
+  }
+
+  claim every boat in result.1 { boat.since < turn }
+  claim all_go_before(result.1, queue) and all_go_before(result.1, result.2)
+  claim if ground.width() == 0 {
+    houses.is_empty() and queue.is_empty()
+  } else {
+    every boat in result.2 { old queue.has(boat) and turn - boat.since == 3 }
+  }
+
+  displaced = village.resettle(edit houses, ground)
+  launched = launch(displaced, turn)
+  prove every boat in launched { boats_of(boat.family, old queue) == 0 } by {
+    prove boats_of(boat.family, launched) > 0
+  }
+
+  queue.extend(launched)
+  spec everyone = queue
+  prove is_in_order(everyone)
+  prove every family: Int {
+    boats_of(family, everyone) == boats_of(family, old queue) + homes_of(family, displaced)
+  }
+
+  prove every boat in everyone {
+    old queue.has(boat) or (boat.since == turn and boats_of(boat.family, old queue) == 0)
+  }
+
+  ashore = land(edit queue, edit houses, ground)
+  proof split_keeps_order(ashore, queue)
+  prove every boat in queue { everyone.has(boat) }
+  prove every boat in ashore { everyone.has(boat) }
+  prove ashore.is_empty() or launched.is_empty()
+  prove every family: Int {
+    boats_of(family, everyone) == boats_of(family, ashore) + boats_of(family, queue)
+  }
+
+  lost = give_up(edit queue, turn, ground.width() == 0)
+  (displaced, ashore, lost)
+}
+
 // Boats for the families of these houses, in the order that the families came to the lake.
-pub fn launch(houses: [House], turn: Size) -> List<Boat> {
+fn launch(houses: [House], turn: Size) -> List<Boat> {
+  claim result.size == houses.size and is_in_order(result)
+  claim every boat in result { boat.since == turn }
+  claim every family: Int { boats_of(family, result) == homes_of(family, houses) }
+
   houses
     .map(house => Boat { family: house.family, since: turn, from: house.left + 1 })
     .sorted_by(boat => boat.family)
 }
 
 // Houses families from the front of the queue while there's room, and returns their boats.
-pub fn land(edit queue: List<Boat>, edit houses: List<House>, ground: Span) -> List<Boat> {
+fn land(edit queue: List<Boat>, edit houses: List<House>, ground: Span) -> List<Boat> {
   proved require are_apart(houses) and stand_on(houses, ground)
+  claim are_apart(houses) and stand_on(houses, ground)
+  claim result + queue == old queue and houses.size == old houses.size + result.size
+  claim queue.is_empty() or houses.size >= room_on(ground)
+  claim result.is_empty() or old houses.size < room_on(ground)
+  claim every family: Int {
+    homes_of(family, houses) == homes_of(family, old houses) + boats_of(family, result)
+  }
 
   var landed = List<Boat>()
   while not queue.is_empty() and houses.size < room_on(ground) {
+    invariant landed + queue == old queue
+    invariant every family: Int {
+      homes_of(family, houses) == homes_of(family, old houses) + boats_of(family, landed)
+    }
+
     boat = queue.remove(0)
     _ = village.welcome(edit houses, boat.family, ground)
     landed.push(boat)
@@ -34,8 +143,38 @@ pub fn land(edit queue: List<Boat>, edit houses: List<House>, ground: Span) -> L
 }
 
 // Takes out those who have nothing more to wait for, which with no island is everyone.
-pub fn give_up(edit queue: List<Boat>, turn: Size, has_slipped: Bool) -> List<Boat> {
+fn give_up(edit queue: List<Boat>, turn: Size, has_slipped: Bool) -> List<Boat> {
+  proved require is_in_order(queue)
+  claim is_in_order(queue) and queue.size + result.size == old queue.size
+  claim every family: Int {
+    boats_of(family, queue) + boats_of(family, result) == boats_of(family, old queue)
+  }
+
+  claim every boat in queue {
+    old queue.has(boat) and not has_slipped and boat.mats_left(turn) != 0
+  }
+
+  claim every boat in result {
+    old queue.has(boat) and (has_slipped or boat.mats_left(turn) == 0)
+  }
+
   lost = queue.filter(boat => has_slipped or boat.mats_left(turn) == 0)
   queue = queue.filter(boat => not (has_slipped or boat.mats_left(turn) == 0))
   lost
+}
+
+proof fn split_keeps_order(front: [Boat], back: [Boat]) {
+  require is_in_order(front + back)
+  claim is_in_order(back) and all_go_before(front, back)
+  claim every family: Int {
+    boats_of(family, front + back) == boats_of(family, front) + boats_of(family, back)
+  }
+
+  prove every i in 0..back.size { (front + back)[front.size + i] == back[i] }
+  prove every i in 0..front.size { (front + back)[i] == front[i] }
+}
+
+pub proof fn join_keeps_order(front: [Boat], back: [Boat]) {
+  require is_in_order(front) and is_in_order(back) and all_go_before(front, back)
+  claim is_in_order(front + back)
 }

@@ -1,9 +1,9 @@
 // A whole game: the island, its village and the calendar, one turn at a time.
 import random
 import ./binding { is_anchored }
-import ./boats { Boat }
+import ./boats { Boat, all_go_before, boats_of }
 import ./island { Change, Island, Wear }
-import ./mat { Span, columns }
+import ./mat { Mat, Span, columns }
 import ./seasons { Season }
 import ./village { House, are_apart, homes_of, house_width, stand_on }
 import ./warnings { Hold }
@@ -40,9 +40,20 @@ pub type Game {
   // Every house has ground of its own, and every family that came is housed, waiting or lost.
   claim are_apart(@houses) and stand_on(@houses, @island.ground)
   claim @houses.size + @boats.size + @families_lost == @families_seen
-  // Families are numbered as they come, and none has two houses.
+  // Families are numbered as they come, and none is in two places.
   claim every house in @houses { 0 <= house.family < @families_seen }
-  claim every family in 0..@families_seen { homes_of(family, @houses) <= 1 }
+  claim every boat in @boats { 0 <= boat.family < @families_seen }
+  claim every family in 0..@families_seen {
+    homes_of(family, @houses) + boats_of(family, @boats) <= 1
+  }
+  claim @houses.size + @boats.size <= 8
+  // Nobody waits while there's room for one more house, or after a third mat.
+  claim @boats.is_empty() or @island.ground.width() < (@houses.size + 1) * house_width
+  claim every boat in @boats { 0 <= @turn - boat.since < 3 }
+  claim boats.is_in_order(@boats)
+  // Any mat has room for a house, so nobody waits beside an empty island.
+  claim every mat in @island.mats { mat.span.width() >= house_width }
+  claim @boats.is_empty() or not @houses.is_empty()
   claim @families_seen >= losses_allowed
   claim 0 <= @mends <= mends_for_long_mat
 
@@ -174,8 +185,40 @@ pub fn Game.play(edit self, left: Int) -> Outcome {
   claim every family: Int {
     homes_of(family, @houses) + homes_of(family, result.displaced)
       == homes_of(family, old @houses)
-        + result.ashore.count(boat => boat.family == family)
+        + boats_of(family, result.ashore)
         + (if result.arrival == :settled(family) { 1 } else { 0 })
+  }
+
+  // A family keeps its one boat until it's ashore or lost. Only the displaced and a newcomer get
+  // one.
+  claim every family: Int {
+    boats_of(family, @boats) + boats_of(family, result.ashore) + boats_of(family, result.lost)
+      == boats_of(family, old @boats)
+        + homes_of(family, result.displaced)
+        + (if result.arrival == :waiting(family) { 1 } else { 0 })
+  }
+
+  // A wait is counted from the mat that began it, and is never started again.
+  claim every boat in @boats {
+    old @boats.has(boat) or (boat.since == @turn and boats_of(boat.family, old @boats) == 0)
+  }
+
+  // The lost never return.
+  claim @families_seen == old @families_seen + (if result.arrival == :nobody { 0 } else { 1 })
+  claim every family in 0..old @families_seen {
+    homes_of(family, @houses) + boats_of(family, @boats)
+      <= homes_of(family, old @houses) + boats_of(family, old @boats)
+  }
+
+  // Nobody is housed ahead of a family that has waited longer, even one that's now lost.
+  claim all_go_before(result.ashore, @boats) and all_go_before(result.ashore, result.lost)
+  claim if result.arrival is :settled(_) { @boats.is_empty() and result.lost.is_empty() }
+
+  // A family is only lost after 3 whole mats in its boat, unless everyone goes with the island.
+  claim if @island.mats.is_empty() {
+    @houses.is_empty() and @boats.is_empty()
+  } else {
+    every boat in result.lost { old @boats.has(boat) and @turn - boat.since == 3 }
   }
 
   claim every house in result.displaced { old @houses.has(house) }
@@ -206,6 +249,8 @@ pub fn Game.play(edit self, left: Int) -> Outcome {
   // A game that isn't over has a house, so its island has seams to warn of.
   prove @houses[0].left + house_width <= @island.ground.right
 
+  proof nobody_is_in_two_places(self)
+
   is_arrival_due = @expects_family() and seasons.turns_left(@turn) == 1
   was_parting = not warnings.parting_seams(@island).is_empty()
   ground_before = @island.ground
@@ -215,15 +260,22 @@ pub fn Game.play(edit self, left: Int) -> Outcome {
   spec before = @island
   change = @island.lay(span, @wear())
   proof warnings.come_true(before, change, before.unmarked() + [change.laid], old @wear(), @island)
+  proof mats_stay_wide(before, change.laid, before.unmarked() + [change.laid], @island.mats)
   columns_lost = ground_before.width_outside(@island.ground)
   is_mend = was_parting and @island.ground.contains(ground_before)
   @mends = if not change.drifted.is_empty() { 0 } else if is_mend { mends + 1 } else { mends }
   @turn += 1
 
-  displaced = village.resettle(edit @houses, @island.ground)
-  @boats.append(boats.launch(displaced, @turn))
-  ashore = boats.land(edit @boats, edit @houses, @island.ground)
-  lost = boats.give_up(edit @boats, @turn, @island.mats.is_empty())
+  prove @island.mats.is_empty() or @island.ground.overlaps(@island.mats[0].span)
+  prove @island.mats.is_empty() == (@island.ground.width() == 0)
+  prove @island.mats.is_empty() or @island.ground.contains(@island.mats[0].span)
+  (displaced, ashore, lost) = boats.settle(edit @boats, edit @houses, @island.ground, @turn)
+  prove every family: Int {
+    homes_of(family, @houses) + boats_of(family, @boats)
+      <= homes_of(family, old @houses) + boats_of(family, old @boats)
+  }
+
+  proof nobody_is_new(old self, @houses, @boats)
   @families_lost += lost.size
   arrival = if is_arrival_due and not @is_over() { @receive_family() } else { Arrival.nobody }
   Outcome { change, columns_lost, is_mend, displaced, ashore, lost, arrival }
@@ -239,10 +291,69 @@ pub fn Game.after(self, left: Int) -> (Game, Outcome) {
 }
 
 fn Game.receive_family(edit self) -> Arrival {
+  proved require @families() < most_families and not @houses.is_empty()
+  spec newcomer = old @families_seen
+  claim identical(self, Game {
+    ..old self,
+    houses: @houses,
+    boats: @boats,
+    families_seen: @families_seen,
+  })
+
+  claim @families_seen == newcomer + 1
+  claim if old @houses.size < village.room_on(@island.ground) {
+    result == :settled(newcomer) and @boats == old @boats and @houses.size == old @houses.size + 1
+  } else {
+    result == :waiting(newcomer)
+      and @houses == old @houses
+      and @boats == old @boats + [Boat { family: newcomer, since: @turn, from: columns }]
+  }
+
+  claim every other: Int {
+    homes_of(other, @houses)
+      == homes_of(other, old @houses) + (if result == :settled(other) { 1 } else { 0 })
+  }
+
   family = @families_seen
   @families_seen += 1
   if village.welcome(edit @houses, family, @island.ground) { return :settled(family) }
 
-  @boats.push(Boat { family, since: @turn, from: columns })
+  boat = Boat { family, since: @turn, from: columns }
+  proof boats.join_keeps_order(@boats, [boat])
+  @boats.push(boat)
   :waiting(family)
+}
+
+proof fn nobody_is_in_two_places(game: Game) {
+  claim every family: Int {
+    homes_of(family, game.houses) + boats_of(family, game.boats)
+      <= (if 0 <= family < game.families_seen { 1 } else { 0 })
+  }
+}
+
+proof fn nobody_is_new(before: Game, houses: [House], queue: [Boat]) {
+  require every family: Int {
+    homes_of(family, houses) + boats_of(family, queue)
+      <= homes_of(family, before.houses) + boats_of(family, before.boats)
+  }
+
+  claim every house in houses { 0 <= house.family < before.families_seen } by {
+    prove homes_of(house.family, houses) > 0 and boats_of(house.family, queue) >= 0
+  }
+
+  claim every boat in queue { 0 <= boat.family < before.families_seen } by {
+    prove boats_of(boat.family, queue) > 0 and homes_of(boat.family, houses) >= 0
+  }
+
+  nobody_is_in_two_places(before)
+}
+
+proof fn mats_stay_wide(before: Island, laid: Mat, surviving: [Mat], held: [Mat]) {
+  require every mat in before.mats { mat.span.width() >= house_width }
+  require laid.span.width() >= house_width and surviving == before.unmarked() + [laid]
+  require held == surviving.filter(mat => is_anchored(surviving, mat))
+  claim every mat in held { mat.span.width() >= house_width }
+
+  prove every mat in before.unmarked() { mat.span.width() >= house_width }
+  prove every mat in surviving { mat.span.width() >= house_width }
 }
