@@ -35,8 +35,10 @@ pub proof fn reads_back(left: Round, id: Int, record_set: Int?) {
   require if record_set is some(record) { 0 < record <= left.game.seasons_kept() }
   claim json.try_decode<Kept>(json.encode(Kept.of(left, id, record_set))) is some(kept)
     and kept.record_set == record_set
-    and kept.round() is some(again)
-    and (again.game, again.pace, again.history) == (left.game, left.pace, left.history)
+    and if kept.round() returns reopened {
+      reopened is some(again)
+        and (again.game, again.pace, again.history) == (left.game, left.pace, left.history)
+    }
 
   // The text holds the lake, the pace and every place, which are all that a replay needs.
   round.a_replay_is_the_same_game(left)

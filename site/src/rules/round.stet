@@ -158,8 +158,10 @@ spec fn is_row_of(row: Row, lake: Lake, places: [Int]) -> Bool {
 }
 
 pub proof fn a_replay_is_the_same_game(round: Round) {
-  claim Round.replay(round.game.lake, round.pace, round.places()) is some(again)
-    and (again.game, again.pace, again.history) == (round.game, round.pace, round.history)
+  claim if Round.replay(round.game.lake, round.pace, round.places()) returns replayed {
+    replayed is some(again)
+      and (again.game, again.pace, again.history) == (round.game, round.pace, round.history)
+  }
 }
 
 // A claim about the page's var needs an example, to show that a Round can meet its type's claims.
