@@ -140,16 +140,7 @@ pub fn advice(game: Game) -> Remark {
     }
   }
 
-  if not game.boats.is_empty() {
-    wanted = room_for_boats(game)
-    return Remark {
-      text: match parting.size {
-        0 => "Widen by {wanted}."
-        1 => "Cover the red seam, and widen by {wanted}."
-        else => "Cover the {parting.size} red seams, and widen by {wanted}."
-      },
-    }
-  }
+  if not game.boats.is_empty() { return Remark { text: advice_for_boats(game, parting.size) } }
 
   if shortfall > 0 {
     turns = seasons.turns_left(game.turn)
@@ -174,12 +165,22 @@ pub fn advice(game: Game) -> Remark {
   }
 }
 
-// What it takes to house those with the fewest mats left, who are at the front of the queue.
-fn room_for_boats(game: Game) -> Text {
+// What it takes to house those with the fewest mats left, who are at the front of the queue. On
+// their last mat, it only asks for room that the mat can make.
+fn advice_for_boats(game: Game, red_seams: Int) -> Text {
   mats = game.boats[0].mats_left(game.turn)
-  families = game.boats.count(boat => boat.mats_left(game.turn) == mats)
-  shortfall = (game.houses.size + families) * house_width - game.island.ground.width()
+  waiting = game.boats.count(boat => boat.mats_left(game.turn) == mats)
+  housed = if mats == 1 { game.most_saved() } else { waiting }
+  families = waiting.with_noun("family", "families")
+  cover = if red_seams == 1 { "Cover the red seam" } else { "Cover the {red_seams} red seams" }
+  if housed == 0 {
+    too_late = "It's too late to make room for {families}."
+    return if red_seams == 0 { too_late } else { "{cover}. {too_late}" }
+  }
+
+  shortfall = (game.houses.size + housed) * house_width - game.island.ground.width()
   when = if mats == 1 { "with this mat" } else { "within {mats} mats" }
-  needed = shortfall.with_noun("column", "columns")
-  "{needed} {when} to house {families.with_noun("family", "families")}"
+  whom = if housed == waiting { families } else { "{housed} of {families}" }
+  wanted = "{shortfall.with_noun("column", "columns")} {when} to house {whom}"
+  if red_seams == 0 { "Widen by {wanted}." } else { "{cover}, and widen by {wanted}." }
 }

@@ -63,7 +63,7 @@ test "a red seam and a family with no room are both advised of" {
 test "while anyone waits, the advice is for those with the fewest mats left" {
   expect said_after([15, 15]).1 == "Widen by 4 columns within 3 mats to house 2 families."
   expect said_after([15, 15, 10, 3]).1 == "Widen by 2 columns with this mat to house 1 family."
-  expect said_after([7, 18, 8, 8, 18, 15, 18]).1
+  expect said_after([4, 8, 16, 8, 15, 11, 10, 3, 10, 11, 1, 10, 9, 1]).1
     == "Cover the red seam, and widen by 3 columns with this mat to house 1 family."
   expect said_after([11, 8, 10, 10, 9, 10, 10, 10, 10, 10, 10]).1
     == "Cover the 2 red seams, and widen by 1 column within 2 mats to house 1 family."
@@ -72,6 +72,94 @@ test "while anyone waits, the advice is for those with the fewest mats left" {
   expect said_after(players.full_village + [18, 15, 9]).1
     == "Widen by 4 columns with this mat to house 2 families."
   expect said_after([4, 3, 18, 16, 4, 17, 6, 21, 5, 15]).1.contains("Cover the stake")
+}
+
+test "on a last mat, the advice asks only for the room that some place can make" {
+  places: List<Int> = [16, 8, 15, 18, 18, 18, 1, 18, 17]
+  expect said_after(places).1 == "Widen by 6 columns within 2 mats to house 2 families."
+  expect said_after(places + [2]).1 == "Widen by 3 columns with this mat to house 1 of 2 families."
+  expect said_after(places + [2, 4]).0 == ["1 family comes ashore!", "1 family rows away for good."]
+
+  three_boats: List<Int> = [2, 14, 3, 16, 0, 19, 0, 10, 15, 4, 3]
+  expect said_after(three_boats).1 == "Widen by 5 columns with this mat to house 2 of 3 families."
+  expect said_after(three_boats + [13]).0
+    == ["2 families come ashore!", "1 family rows away for good."]
+}
+
+test "a family with more mats left isn't counted in the advice for a last mat" {
+  expect said_after([8, 15, 8, 7, 0, 18, 1, 7, 17, 1, 1, 13, 17, 5, 11, 3]).1
+    == "Widen by 3 columns with this mat to house 1 of 2 families."
+}
+
+test "one place that houses everyone is enough" {
+  places: List<Int> = [15, 0, 11, 9, 3, 19, 2, 20, 12, 16, 11, 0, 5, 3, 2, 14, 12]
+  expect said_after(places).1 == "Widen by 4 columns with this mat to house 2 families."
+  expect said_after(places + [7]).0.has("2 families come ashore!")
+}
+
+test "it's too late if no place would bring a family ashore" {
+  expect said_after(players.wide_island).1 == "It's too late to make room for 1 family."
+  expect said_after(players.wide_island + [0]).0.has("1 family rows away for good.")
+}
+
+test "a red seam is still spoken of when some or all of the families can't be saved" {
+  expect said_after([9, 1, 2, 12, 3, 5, 18, 7, 6, 11, 3, 1, 2, 1]).1
+    == "Cover the red seam, and widen by 2 columns with this mat to house 1 of 2 families."
+  expect said_after([13, 12, 11, 8, 2, 13, 18, 2, 17, 16, 18, 18, 15, 4, 7, 5, 16]).1
+    == "Cover the 2 red seams, and widen by 1 column with this mat to house 1 of 2 families."
+  expect said_after([7, 18, 8, 8, 18, 15, 18]).1
+    == "Cover the red seam. It's too late to make room for 1 family."
+  expect said_after([9, 8, 14, 9, 0, 18, 4, 12, 13, 6, 2, 19, 7, 18, 2, 4, 7]).1
+    == "Cover the red seam. It's too late to make room for 2 families."
+  expect said_after([16, 9, 17, 8, 18, 15, 9]).1
+    == "Cover the 2 red seams. It's too late to make room for 1 family."
+}
+
+// A slow model of the rot and the drift, which spreads out from the stake one overlap at a time.
+fn width_after(game: Game, left: Int) -> Int {
+  var spans = game.island.unmarked().map(mat => (Int(mat.span.left), Int(mat.span.right)))
+  spans.push((left, left + game.mat_width()))
+
+  var low = 12, high = 13
+  for _ in spans {
+    for (from, to) in spans {
+      if from < high and low < to { (low, high) = (min(low, from), max(high, to)) }
+    }
+  }
+
+  high - low
+}
+
+test "in any game, the advice for a last mat is what a slow model gives" (
+  lake: Lake,
+  steady_turns: u8,
+) {
+  set_time_limit(120s)
+  var game = Game(lake)
+  while not game.is_over() {
+    waiting = game.boats.count(boat => game.turn - boat.since == 2)
+    said = advice(game).text
+    if waiting == 0 or said.contains("Cover the stake") {
+      expect not said.contains("too late") and not said.contains("with this mat")
+    } else {
+      widest = List.filled_by(26 - game.mat_width(), left => width_after(game, left)).max() else 0
+      housed = min(widest / 3 - game.houses.size, waiting)
+      lacking = 3 * (game.houses.size + housed) - game.island.ground.width()
+      asked = "by {lacking.with_noun("column", "columns")} with this mat to house"
+      families = waiting.with_noun("family", "families")
+      expect said.ends_with(
+        if housed <= 0 {
+          "It's too late to make room for {families}."
+        } else if housed < waiting {
+          "{asked} {housed} of {families}."
+        } else {
+          "{asked} {families}."
+        }
+      )
+    }
+
+    _ = game.play(players.next_place(game, steady_turns))
+  }
 }
 
 test "the families' news is in the order that it happened, between the island's and the season's" {

@@ -1,9 +1,7 @@
 // Slow models of the families, which take nothing from the game but its width and who's displaced.
-import random
 import ./game { Game, Lake }
 import ./kept { Kept }
-import ./mat { columns }
-import ./players
+import ./players { next_place }
 
 type Place = housed | waited(mats: Int) | lost
 
@@ -42,13 +40,6 @@ fn places_in(game: Game) -> List<Place> {
   for boat in game.boats { places[boat.family] = :waited(3 - boat.mats_left(game.turn)) }
 
   places
-}
-
-// This hand is steady for a while, so that villages of every size get into trouble.
-fn next_place(game: Game, steady_turns: Int) -> Int {
-  var hand = random.stream(steady_turns, game.turn)
-  if game.turn < steady_turns % 64 or hand.below(3) == 0 { return players.best_place(game) }
-  hand.below(columns - game.mat_width() + 1)
 }
 
 test "in any game, each family is where the model has it" (lake: Lake, steady_turns: u8) {

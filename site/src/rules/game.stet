@@ -290,6 +290,19 @@ pub fn Game.after(self, left: Int) -> (Game, Outcome) {
   (next, outcome)
 }
 
+// The most families on their last mat that any one place for this mat would bring ashore.
+pub fn Game.most_saved(self) -> Int {
+  if @is_over() { return 0 }
+
+  var most = 0
+  for left in 0..columns - @mat_width() + 1 {
+    ashore = @after(left).1.ashore
+    most = max(most, ashore.count(boat => boat.mats_left(@turn) == 1))
+  }
+
+  most
+}
+
 fn Game.receive_family(edit self) -> Arrival {
   proved require @families() < most_families and not @houses.is_empty()
   spec newcomer = old @families_seen

@@ -10,6 +10,12 @@ pub const full_village: List<Int> = [
   0, 4, 7, 18, 13, 9, 5, 0, 4, 19, 13, 8, 16, 0, 3, 12, 17, 14, 8, 8, 1, 0, 18, 16,
 ]
 
+// On lake 1 these leave 21 columns, with 2 of water on each side, and a family on its last mat.
+pub const wide_island: List<Int> = [
+  9, 17, 2, 17, 4, 10, 15, 7, 5, 9, 18, 2, 13, 14, 4, 10, 9, 18, 2, 7, 14, 3, 4, 9, 4, 17, 8, 2, 13,
+  12, 14, 7, 5, 18, 2, 2, 12, 8, 6, 17, 13, 2, 10, 2, 3, 18, 18,
+]
+
 // Tries each place for the mat, and likes wide ground first, and then seams that will last.
 pub fn best_place(game: Game) -> Int {
   var best = 0, best_score = -1
@@ -33,6 +39,13 @@ fn worth(game: Game) -> Int {
   }
 
   max(score, 0)
+}
+
+// This hand is steady for a while, so that villages of every size get into trouble.
+pub fn next_place(game: Game, steady_turns: Int) -> Int {
+  var hand = random.stream(steady_turns, game.turn)
+  if game.turn < steady_turns % 64 or hand.below(3) == 0 { return best_place(game) }
+  hand.below(columns - game.mat_width() + 1)
 }
 
 // Plays a whole game, missing the best place by about `shake` columns.
