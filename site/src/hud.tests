@@ -88,7 +88,14 @@ test "in any window, three or four long lines of news stay above the sliding mat
 test "in any window, the advice to cover and to widen stays under the ruler" {
   set_time_limit(120s)
   tab = open_tab("/")
-  continue_as(tab, each(players.full_village + [18], [1, 14, 12, 16, 15, 0, 17, 12, 2, 3]))
+  continue_as(
+    tab,
+    each(
+      players.full_village + [18],
+      [1, 14, 12, 16, 15, 0, 17, 12, 2, 3],
+      [15, 2, 10, 15, 9, 15, 2, 5, 5, 5, 20, 9, 8, 16, 9, 15, 17, 7],
+    ),
+  )
   expect tab.has_text(css(".advice"), "Cover the 2 red seams, and widen")
   expect_clear(tab, [".advice"])
 }

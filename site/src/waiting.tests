@@ -2,7 +2,7 @@
 import test_tabs { BrowserTab, TestColor, css, open_tab, wait }
 import ./picture/households { Board }
 import ./picture/layout { Layout }
-import ./rules/players { full_village }
+import ./rules/players { full_village, wide_island }
 import ./rules/round { Round }
 import ./visits { figures, just_after, lay_all, playing }
 
@@ -153,6 +153,56 @@ test "seven boats can be read in a wide window and on a phone, and a last mat is
   expect news(tab) == ["1 family comes ashore!", "The rains are here. Two mats may rot at once."]
   expect numbers(tab, full_village + [18, 15, 9], width: width, height: height)
     == [1, 1, 2, 2, 2, 2]
+}
+
+test "the advice offers to house one of two families, before and after a reload, and one lands" {
+  set_time_limit(120s)
+  places: List<Int> = [16, 8, 15, 18, 18, 18, 1, 18, 17]
+  first = just_after(places)
+  expect advice(first) == "Widen by 6 columns within 2 mats to house 2 families."
+  expect numbers(first, places) == [2, 2]
+  first.close()
+
+  tab = just_after(places + [2])
+  expect advice(tab) == "Widen by 3 columns with this mat to house 1 of 2 families."
+  expect figures(tab)[2] == "6 need 15" and numbers(tab, places + [2]) == [1, 1]
+  tab.reload()
+  tab.click("Continue")
+  expect advice(tab) == "Widen by 3 columns with this mat to house 1 of 2 families."
+  expect figures(tab)[2] == "6 need 15"
+  lay_all(tab, replayed(places + [2]), [4])
+  expect news(tab) == ["1 family comes ashore!", "1 family rows away for good."]
+}
+
+test "the advice counts only the boats that show 1" {
+  set_time_limit(120s)
+  (places, shown, advised) = each(
+    (
+      [2, 14, 3, 16, 0, 19, 0, 10, 15, 4, 3].list(),
+      [1, 1, 1],
+      "5 columns with this mat to house 2 of 3",
+    ),
+    (
+      [8, 15, 8, 7, 0, 18, 1, 7, 17, 1, 1, 13, 17, 5, 11, 3].list(),
+      [1, 1, 2],
+      "3 columns with this mat to house 1 of 2",
+    ),
+  )
+  tab = just_after(places)
+  expect advice(tab) == "Widen by {advised} families."
+  expect numbers(tab, places).sorted() == shown
+}
+
+test "a family that it's too late for still waits through its last mat" {
+  set_time_limit(120s)
+  first = just_after(wide_island)
+  expect advice(first) == "It's too late to make room for 1 family."
+  expect figures(first)[2..4] == ["21 need 24", "0 of 3"] and numbers(first, wide_island) == [1]
+  first.close()
+
+  tab = just_after(wide_island + [0])
+  expect news(tab).has("1 family rows away for good.")
+  expect figures(tab)[2..4] == ["23 need 21", "1 of 3"]
 }
 
 test "a game and a record that were kept before families could wait are still there" {
