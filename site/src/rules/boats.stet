@@ -45,6 +45,7 @@ pub fn settle(
   turn: Size,
 ) -> (List<House>, List<Boat>, List<Boat>) {
   proved require are_apart(houses) and is_in_order(queue) and houses.size + queue.size <= 8
+  proved require village.are_on_lake(houses)
   proved require every boat in queue { 1 <= turn - boat.since <= 3 }
   proved require every family: Int { homes_of(family, houses) + boats_of(family, queue) <= 1 }
   claim are_apart(houses) and stand_on(houses, ground) and is_in_order(queue)

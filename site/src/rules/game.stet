@@ -56,6 +56,8 @@ pub type Game {
   claim @boats.is_empty() or not @houses.is_empty()
   claim @families_seen >= losses_allowed
   claim 0 <= @mends <= mends_for_long_mat
+  // These grow no faster than the turns, so no replay can overflow them.
+  claim @families_seen <= 3 + @turn and @island.clock <= 100 * (@turn + 1)
 
 pub type Arrival = nobody | settled(family: Int) | waiting(family: Int)
 
@@ -108,8 +110,9 @@ pub fn Game.seasons_kept(self) -> Size {
   seasons.seasons_passed(if @is_over() { max(@turn - 1, 0) } else { @turn })
 }
 
-// How much older the mats will get at the end of this turn.
-pub fn Game.wear(self) -> Wear { seasons.wear_before(@turn + 1) }
+// How much older the mats will get at the end of this turn. It's inline so that `play`, which
+// knows that there's a next turn, can prove that the count doesn't overflow.
+pub inline fn Game.wear(self) -> Wear { seasons.wear_before(@turn + 1) }
 
 // The warning that's shown on one of the island's seams in this turn.
 pub fn Game.hold_of(self, seam: Int) -> Hold {
@@ -149,6 +152,7 @@ pub fn Game.columns_needed(self) -> Int {
 // Lays this turn's mat, with its left end at `left`.
 pub fn Game.play(edit self, left: Int) -> Outcome {
   proved require not @is_over() and 0 <= left <= columns - @mat_width()
+  require @turn < Size.largest()  // No list of places is long enough to reach this.
   claim @turn == old @turn + 1 and @lake == old @lake
   claim result.change.laid.span.left == left
   claim result.change.laid.span.width() == old @mat_width()
@@ -305,6 +309,7 @@ pub fn Game.most_saved(self) -> Int {
 
 fn Game.receive_family(edit self) -> Arrival {
   proved require @families() < most_families and not @houses.is_empty()
+  proved require @families_seen < 3 + @turn
   spec newcomer = old @families_seen
   claim identical(self, Game {
     ..old self,

@@ -32,7 +32,7 @@ pub fn Island.is_marked(self, mat: Mat) -> Bool { @age(mat) >= lifespan }
 pub fn Island.unmarked(self) -> List<Mat> { @mats.filter(mat => not @is_marked(mat)) }
 
 pub fn Island.lay(edit self, span: Span, wear: Wear) -> Change {
-  require span.width() > 0
+  require span.width() > 0 and @clock <= Int.max_value() - wear
   spec before = old self
   spec surviving = before.unmarked() + [result.laid]
   claim result.laid == Mat { span, laid_at: before.clock }

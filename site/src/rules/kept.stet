@@ -16,6 +16,8 @@ pub fn Kept.of(round: Round, id: Int, record_set: Int?) -> Kept {
 
 // Returns none unless this is a real game, which has begun and isn't over.
 pub fn Kept.round(self) -> Round? {
+  claim never panics
+  claim terminates
   claim if result is some(replayed) {
     round.game_after(@lake, @places) == replayed.game
       and replayed.game.turn > 0
@@ -35,10 +37,8 @@ pub proof fn reads_back(left: Round, id: Int, record_set: Int?) {
   require if record_set is some(record) { 0 < record <= left.game.seasons_kept() }
   claim json.try_decode<Kept>(json.encode(Kept.of(left, id, record_set))) is some(kept)
     and kept.record_set == record_set
-    and if kept.round() returns reopened {
-      reopened is some(again)
-        and (again.game, again.pace, again.history) == (left.game, left.pace, left.history)
-    }
+    and kept.round() is some(again)
+    and (again.game, again.pace, again.history) == (left.game, left.pace, left.history)
 
   // The text holds the lake, the pace and every place, which are all that a replay needs.
   round.a_replay_is_the_same_game(left)

@@ -35,6 +35,8 @@ pub fn Round.new(lake: Lake, pace: Pace) -> Round {
 // The round in which mats were laid at these places, with its next mat just setting off. Returns
 // none if one of them couldn't have been laid.
 pub fn Round.replay(lake: Lake, pace: Pace, places: [Int]) -> Round? {
+  claim never panics
+  claim terminates
   claim result?.game == game_after(lake, places)
   claim if result is some(round) {
     round.game.lake == lake
@@ -158,10 +160,8 @@ spec fn is_row_of(row: Row, lake: Lake, places: [Int]) -> Bool {
 }
 
 pub proof fn a_replay_is_the_same_game(round: Round) {
-  claim if Round.replay(round.game.lake, round.pace, round.places()) returns replayed {
-    replayed is some(again)
-      and (again.game, again.pace, again.history) == (round.game, round.pace, round.history)
-  }
+  claim Round.replay(round.game.lake, round.pace, round.places()) is some(again)
+    and (again.game, again.pace, again.history) == (round.game, round.pace, round.history)
 }
 
 // A claim about the page's var needs an example, to show that a Round can meet its type's claims.

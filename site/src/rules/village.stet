@@ -1,6 +1,6 @@
 // The houses on top of the island. They're light, so their families carry them inward when the
 // ground goes from under them, and only take to the boats when there isn't room for everyone.
-import ./mat { Span }
+import ./mat { Span, columns }
 
 pub const house_width = 3
 
@@ -20,6 +20,10 @@ pub spec fn stand_on(houses: [House], ground: Span) -> Bool {
   }
 }
 
+pub spec fn are_on_lake(houses: [House]) -> Bool {
+  every house in houses { 0 <= house.left < columns }
+}
+
 // How many of these houses are this family's.
 pub spec fn homes_of(family: Int, houses: [House]) -> Int {
   claim (result > 0) == any house in houses { house.family == family }
@@ -29,7 +33,7 @@ pub spec fn homes_of(family: Int, houses: [House]) -> Int {
 
 // Fits the houses onto new ground, and returns those that there's no room for.
 pub fn resettle(edit houses: List<House>, ground: Span) -> List<House> {
-  proved require are_apart(houses)
+  proved require are_apart(houses) and are_on_lake(houses)
   claim are_apart(houses) and stand_on(houses, ground)
   claim houses.size == min(old houses.size, room_on(ground))
   claim houses.size + result.size == old houses.size
