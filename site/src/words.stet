@@ -124,6 +124,12 @@ pub fn advice(game: Game) -> Remark {
       })
   }
 
+  // On a last mat, it offers to house just as many families as the best place would.
+  spec waiting = game.boats.count(boat => game.turn - boat.since == 2)
+  claim if waiting > 0 and any mat in game.island.unmarked() { mat.span.covers(anchor) } {
+    result.text.ends_with(offer(game, game.most_saved(), waiting))
+  }
+
   island = game.island
   parting = warnings.parting_seams(island)
   shortfall = game.columns_needed() - island.ground.width()
@@ -165,11 +171,31 @@ pub fn advice(game: Game) -> Remark {
   }
 }
 
+// How the advice ends, if `housed` of the families on their last mat can be brought ashore.
+spec fn offer(game: Game, housed: Int, waiting: Int) -> Str {
+  families = if waiting == 1 { "1 family" } else { "{waiting} families" }
+  if housed == 0 { return "It's too late to make room for {families}." }
+
+  lacking = 3 * (game.houses.size + housed) - game.island.ground.width()
+  room = if lacking == 1 { "1 column" } else { "{lacking} columns" }
+  whom = if housed == waiting { families } else { "{housed} of {families}" }
+  "by {room} with this mat to house {whom}."
+}
+
 // What it takes to house those with the fewest mats left, who are at the front of the queue. On
 // their last mat, it only asks for room that the mat can make.
 fn advice_for_boats(game: Game, red_seams: Int) -> Text {
+  proved require not game.boats.is_empty()
+  claim if red_seams > 0 { result.contains("red seam") }
+  spec on_last_mat = game.boats.count(boat => game.turn - boat.since == 2)
+  claim if on_last_mat > 0 {
+    result.ends_with(offer(game, game.most_saved(), on_last_mat))
+  }
+
   mats = game.boats[0].mats_left(game.turn)
   waiting = game.boats.count(boat => boat.mats_left(game.turn) == mats)
+  prove if on_last_mat > 0 { mats == 1 }
+  prove if on_last_mat > 0 { waiting == on_last_mat }
   housed = if mats == 1 { game.most_saved() } else { waiting }
   families = waiting.with_noun("family", "families")
   cover = if red_seams == 1 { "Cover the red seam" } else { "Cover the {red_seams} red seams" }
@@ -182,5 +208,6 @@ fn advice_for_boats(game: Game, red_seams: Int) -> Text {
   when = if mats == 1 { "with this mat" } else { "within {mats} mats" }
   whom = if housed == waiting { families } else { "{housed} of {families}" }
   wanted = "{shortfall.with_noun("column", "columns")} {when} to house {whom}"
+  prove if on_last_mat > 0 { offer(game, housed, waiting) == "by {wanted}." }
   if red_seams == 0 { "Widen by {wanted}." } else { "{cover}, and widen by {wanted}." }
 }

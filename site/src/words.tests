@@ -145,6 +145,7 @@ test "in any game, the advice for a last mat is what a slow model gives" (
       widest = List.filled_by(26 - game.mat_width(), left => width_after(game, left)).max() else 0
       housed = min(widest / 3 - game.houses.size, waiting)
       lacking = 3 * (game.houses.size + housed) - game.island.ground.width()
+      expect housed <= 0 or 0 < lacking <= game.mat_width()
       asked = "by {lacking.with_noun("column", "columns")} with this mat to house"
       families = waiting.with_noun("family", "families")
       expect said.ends_with(

@@ -36,6 +36,13 @@ pub spec fn boats_of(family: Int, queue: [Boat]) -> Int {
   queue.count(boat => boat.family == family)
 }
 
+// How many of the families that were on their last mat in this turn have one of these houses.
+pub fn housed_in_time(queue: [Boat], turn: Size, houses: [House]) -> Int {
+  claim result == queue.count(boat => turn - boat.since == 2 and homes_of(boat.family, houses) > 0)
+
+  queue.count(boat => boat.mats_left(turn) == 1 and houses.any(it => it.family == boat.family))
+}
+
 // What a mat does to the families that are already here. Returns the houses that no longer fit, the
 // boats that came ashore, and the boats that were lost.
 pub fn settle(

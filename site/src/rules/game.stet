@@ -294,14 +294,34 @@ pub fn Game.after(self, left: Int) -> (Game, Outcome) {
   (next, outcome)
 }
 
+// How many of the families on their last mat would have a house, if it were laid at `left`.
+pub fn Game.saved_by(self, left: Int) -> Int {
+  proved require not @is_over() and 0 <= left <= columns - @mat_width()
+
+  boats.housed_in_time(@boats, @turn, @after(left).0.houses)
+}
+
 // The most families on their last mat that any one place for this mat would bring ashore.
 pub fn Game.most_saved(self) -> Int {
+  spec last = columns - @mat_width()
+  claim 0 <= result <= @boats.size
+  claim if not @is_over() {
+    every left in 0..=last { @saved_by(left) <= result }
+  }
+
+  claim if not @is_over() {
+    any left in 0..=last { @saved_by(left) == result }
+  }
+
   if @is_over() { return 0 }
 
-  var most = 0
-  for left in 0..columns - @mat_width() + 1 {
-    ashore = @after(left).1.ashore
-    most = max(most, ashore.count(boat => boat.mats_left(@turn) == 1))
+  var most = @saved_by(0)
+  for left in 1..columns - @mat_width() + 1 {
+    invariant 0 <= most <= @boats.size
+    invariant every tried in 0..left { @saved_by(tried) <= most }
+    invariant any tried in 0..left { @saved_by(tried) == most }
+
+    most = max(most, @saved_by(left))
   }
 
   most
