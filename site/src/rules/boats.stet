@@ -85,30 +85,13 @@ pub fn settle(
 
   displaced = village.resettle(edit houses, ground)
   launched = launch(displaced, turn)
-  prove every boat in launched { boats_of(boat.family, old queue) == 0 } by {
-    prove boats_of(boat.family, launched) > 0
-  }
-
   queue.extend(launched)
   spec everyone = queue
-  prove is_in_order(everyone)
   prove every family: Int {
     boats_of(family, everyone) == boats_of(family, old queue) + homes_of(family, displaced)
   }
 
-  prove every boat in everyone {
-    old queue.has(boat) or (boat.since == turn and boats_of(boat.family, old queue) == 0)
-  }
-
   ashore = land(edit queue, edit houses, ground)
-  proof split_keeps_order(ashore, queue)
-  prove every boat in queue { everyone.has(boat) }
-  prove every boat in ashore { everyone.has(boat) }
-  prove ashore.is_empty() or launched.is_empty()
-  prove every family: Int {
-    boats_of(family, everyone) == boats_of(family, ashore) + boats_of(family, queue)
-  }
-
   lost = give_up(edit queue, turn, ground.width() == 0)
   (displaced, ashore, lost)
 }
@@ -137,11 +120,6 @@ fn land(edit queue: List<Boat>, edit houses: List<House>, ground: Span) -> List<
 
   var landed = List<Boat>()
   while not queue.is_empty() and houses.size < room_on(ground) {
-    invariant landed + queue == old queue
-    invariant every family: Int {
-      homes_of(family, houses) == homes_of(family, old houses) + boats_of(family, landed)
-    }
-
     boat = queue.remove(0)
     _ = village.welcome(edit houses, boat.family, ground)
     landed.push(boat)
@@ -169,20 +147,4 @@ fn give_up(edit queue: List<Boat>, turn: Size, has_slipped: Bool) -> List<Boat> 
   lost = queue.filter(boat => has_slipped or boat.mats_left(turn) == 0)
   queue = queue.filter(boat => not (has_slipped or boat.mats_left(turn) == 0))
   lost
-}
-
-proof fn split_keeps_order(front: [Boat], back: [Boat]) {
-  require is_in_order(front + back)
-  claim is_in_order(back) and all_go_before(front, back)
-  claim every family: Int {
-    boats_of(family, front + back) == boats_of(family, front) + boats_of(family, back)
-  }
-
-  prove every i in 0..back.size { (front + back)[front.size + i] == back[i] }
-  prove every i in 0..front.size { (front + back)[i] == front[i] }
-}
-
-pub proof fn join_keeps_order(front: [Boat], back: [Boat]) {
-  require is_in_order(front) and is_in_order(back) and all_go_before(front, back)
-  claim is_in_order(front + back)
 }

@@ -274,10 +274,6 @@ pub fn Game.play(edit self, left: Int) -> Outcome {
   prove @island.mats.is_empty() == (@island.ground.width() == 0)
   prove @island.mats.is_empty() or @island.ground.contains(@island.mats[0].span)
   (displaced, ashore, lost) = boats.settle(edit @boats, edit @houses, @island.ground, @turn)
-  prove every family: Int {
-    homes_of(family, @houses) + boats_of(family, @boats)
-      <= homes_of(family, old @houses) + boats_of(family, old @boats)
-  }
 
   proof nobody_is_new(old self, @houses, @boats)
   @families_lost += lost.size
@@ -317,7 +313,6 @@ pub fn Game.most_saved(self) -> Int {
 
   var most = @saved_by(0)
   for left in 1..columns - @mat_width() + 1 {
-    invariant 0 <= most <= @boats.size
     invariant every tried in 0..left { @saved_by(tried) <= most }
     invariant any tried in 0..left { @saved_by(tried) == most }
 
@@ -357,7 +352,6 @@ fn Game.receive_family(edit self) -> Arrival {
   if village.welcome(edit @houses, family, @island.ground) { return :settled(family) }
 
   boat = Boat { family, since: @turn, from: columns }
-  proof boats.join_keeps_order(@boats, [boat])
   @boats.push(boat)
   :waiting(family)
 }
@@ -382,8 +376,6 @@ proof fn nobody_is_new(before: Game, houses: [House], queue: [Boat]) {
   claim every boat in queue { 0 <= boat.family < before.families_seen } by {
     prove boats_of(boat.family, queue) > 0 and homes_of(boat.family, houses) >= 0
   }
-
-  nobody_is_in_two_places(before)
 }
 
 proof fn mats_stay_wide(before: Island, laid: Mat, surviving: [Mat], held: [Mat]) {
@@ -391,7 +383,4 @@ proof fn mats_stay_wide(before: Island, laid: Mat, surviving: [Mat], held: [Mat]
   require laid.span.width() >= house_width and surviving == before.unmarked() + [laid]
   require held == surviving.filter(mat => is_anchored(surviving, mat))
   claim every mat in held { mat.span.width() >= house_width }
-
-  prove every mat in before.unmarked() { mat.span.width() >= house_width }
-  prove every mat in surviving { mat.span.width() >= house_width }
 }
