@@ -50,3 +50,63 @@ All of it was on the built site, in Chromium.
    friend's link loses their own island, however old it is. README.md gives this as the rule.
 5. **In a small, square window the news hides the sliding mat.** At 400 by 400, lay at 7, 18, 8, 8,
    18, 15, 18 and 19. The third line of news lies across the mat's path. README.md names this gap.
+
+## 2027-01-09, of d506566
+
+This second review looked where the first didn't. I found one bug, which is in the advice, and none
+in the rules of play. The first review's bug is still there. The games below are on lake 1, at the
+lively pace.
+
+### What I tried
+
+All of it was on the built site, in Chromium.
+
+- 45 whole games from Start to the ending, on three lakes and at both paces. That's about 7,000
+  turns, and the longest game had 332. The figures, the boats' numbers, the description for screen
+  readers, the advice's numbers before a last mat, the endings and the records all agreed with a
+  separate model. No frame stopped on an error.
+- Doing just what the advice says, against every other place for the mat. I searched with the model,
+  and then opened its examples on the page.
+- Touch: two fingers, a long press, scrolling the help, and tapping outside a dialog. Keys after each
+  button and dialog, and muting from another tab.
+- Reloading or leaving in the same instant as a mat, a loss or giving up, and storage that fills up
+  in mid-game. No mat was taken back, and no lost game returned.
+- 101 kinds of crowded news in 26 windows, 18 of which aren't among the tests' 17. None covered the
+  sliding mat. The ending in 19 windows, forced colors, and windows as small as 1 by 1.
+
+### Bug
+
+**"Cover the 3 red seams, or as many as you can." can point to a place that loses half the island.**
+
+- Input: lay at 9, 3, 0, 18, 1, 8, 16, 3, 0, 11, 5, 15, 20, 2, 14, 5, 3 and 12. The island has 25
+  columns, nobody is waiting, and the seams after columns 1, 2 and 12 are red. The mat is 6 wide, so
+  the most that it can cover is two of them, and only at 0. Lay it there.
+- Right answer: advice that doesn't steer the player to 0. Covering just the one seam, at 7, keeps 23
+  columns and every house. SPEC.md's aim is to keep the island in one piece with room for the houses,
+  and a seam is no use covered if the section that it's in drifts away. SPEC.md and README.md don't
+  give this sentence, so I count it as advice that any owner would call wrong.
+- What it did: it gave that advice, and showed two green ticks at 0. Then came "A section drifts
+  away." and "No room: 1 family takes to the boats." The new mat went too, and 13 columns were left.
+- How often: my model's games had 13,808 turns with this advice and more seams than the mat could
+  cover. In 2,071, every place that covered the most kept less ground than some other place. In 77,
+  that made the ending certain within 3 more mats, where the other place could last at least 6.
+
+### For the owner to decide
+
+1. **Before a last mat, the advice still asks for what no place can give.** The ticket only changed
+   the last mat, but these also leave a player who aims perfectly thinking that they missed.
+   - Lay at 1, 8, 9, 15, 6, 17, 11, 3, 19, 1, 4, 5, 4, 18, 12 and 0. It says "Cover the 2 red seams,
+     and widen by 2 columns within 3 mats to house 1 family." Covering both takes 8 columns, and the
+     mat has 6.
+   - Lay at 8, 5, 1, 7, 14, 12, 15, 21, 10, 17, 20, 17, 1, 16, 5, 11, 7, 9, 17, 0, 14, 18, 6, 2, 18,
+     11, 16, 19, 5, 21, 4, 13, 18, 7, 2, 11, 16, 0, 16, 12, 8, 0, 13 and 2. It says "A family arrives
+     after this mat. Widen the island by 3 columns." Each side has only 2 columns of water.
+2. **A late tap can skip the ending for good, though a late Space can't.** On a touch screen of 844
+   by 340, tap 185 pixels from the left and 215 from the top, every 0.7 seconds, until the game is
+   lost. "Play again" appears under the finger, and the next tap starts a new game. The score, the
+   tapestry and the friend's link were there for 0.7 seconds, and can't be brought back.
+3. **When storage is full, a notice hides the advice in mid-game.** Fill the site's storage, and with
+   no record yet, lay at 14, 6, 10, 10 and 6. "Your changes couldn't be saved on this device." covers
+   all of the advice at 390 by 664, and stays until it's dismissed. The mat keeps sliding meanwhile.
+4. **A late Space can turn the sound back on.** Click Mute during a game, and play on with Space. As
+   the ending appears, Mute still has the focus, so one more Space unmutes the game.
