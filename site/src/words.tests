@@ -1,5 +1,6 @@
 import ./rules/game { Lake }
 import ./rules/players
+import ./rules/round { Round }
 
 // The news of the last of these turns, and the advice for the next.
 fn said_after(lefts: [Int]) -> (List<Text>, Text) {
@@ -113,6 +114,36 @@ test "a red seam is still spoken of when some or all of the families can't be sa
     == "Cover the red seam. It's too late to make room for 2 families."
   expect said_after([16, 9, 17, 8, 18, 15, 9]).1
     == "Cover the 2 red seams. It's too late to make room for 1 family."
+}
+
+test "a last mat that can't both cover the seams and house the family is told to miss one" {
+  places: List<Int> = [
+    17, 2, 9, 7, 0, 10, 14, 17, 0, 8, 7, 0, 16, 9, 10, 10, 9, 10, 3, 6, 4, 0, 1, 9, 3, 7, 21, 10, 0,
+    21, 3, 2, 19, 5, 7, 20, 18,
+  ]
+  advised = "Widen by 2 columns with this mat to house 1 family. You'll have to miss a red seam."
+  expect said_after(places).1 == advised
+  expect said_after([12, 0, 13, 18, 16, 5, 11, 20, 4, 11, 3, 14, 15, 11, 4, 14, 17]).1 == advised
+
+  // Only 0 covers both seams.
+  expect Round.replay(1, :lively, places + [0])?.game.is_over() == true
+  expect Round.replay(1, :lively, places + [11])?.game.is_over() == false
+  expect said_after(places + [11]).0
+    == ["The edge rots away: 2 columns lost.", "1 family comes ashore!"]
+}
+
+test "a seam has to be missed even to house only some of the families" {
+  places = [
+    7, 2, 13, 14, 14, 0, 10, 12, 13, 2, 14, 13, 12, 13, 5, 6, 18, 20, 4, 12, 1, 13, 1, 4, 18, 13,
+    16,
+  ]
+  expect said_after(places).1
+    == "Widen by 2 columns with this mat to house 1 of 2 families. You'll have to miss a red seam."
+}
+
+test "a last mat is asked to cover and to widen when one place does both" {
+  expect said_after([15, 8, 7, 9, 9, 8, 8]).1
+    == "Cover the red seam, and widen by 2 columns with this mat to house 1 family."
 }
 
 // A slow model of the rot and the drift, which spreads out from the stake one overlap at a time.
