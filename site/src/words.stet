@@ -124,10 +124,16 @@ pub fn advice(game: Game) -> Remark {
       })
   }
 
-  // On a last mat, it offers to house just as many families as the best place would.
+  // On a last mat, it offers to house just as many families as the best place would. It asks for
+  // the red seams too only if one place does both.
   spec waiting = game.boats.count(boat => game.turn - boat.since == 2)
   claim if waiting > 0 and any mat in game.island.unmarked() { mat.span.covers(anchor) } {
-    result.text.ends_with(offer(game, game.most_saved(), waiting))
+    if must_miss_a_seam(game) {
+      result.text
+        == "Widen {offer(game, game.most_saved(), waiting)} You'll have to miss a red seam."
+    } else {
+      result.text.ends_with(offer(game, game.most_saved(), waiting))
+    }
   }
 
   island = game.island
@@ -171,7 +177,20 @@ pub fn advice(game: Game) -> Remark {
   }
 }
 
-// How the advice ends, if `housed` of the families on their last mat can be brought ashore.
+// Some place would house a family on its last mat, but each that houses the most misses a red seam.
+spec fn must_miss_a_seam(game: Game) -> Bool {
+  not game.is_over() and game.most_saved() > 0 and every left in 0..=columns - game.mat_width() {
+    game.saved_by(left) < game.most_saved() or not covers_all(game, left)
+  }
+}
+
+spec fn covers_all(game: Game, left: Int) -> Bool {
+  every seam in 0..columns {
+    not warnings.is_parting(game.island, seam) or left < seam < left + game.mat_width()
+  }
+}
+
+// What the advice offers, if `housed` of the families on their last mat can be brought ashore.
 spec fn offer(game: Game, housed: Int, waiting: Int) -> Str {
   families = if waiting == 1 { "1 family" } else { "{waiting} families" }
   if housed == 0 { return "It's too late to make room for {families}." }

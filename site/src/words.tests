@@ -147,7 +147,7 @@ test "a last mat is asked to cover and to widen when one place does both" {
 }
 
 // A slow model of the rot and the drift, which spreads out from the stake one overlap at a time.
-fn width_after(game: Game, left: Int) -> Int {
+fn ground_after(game: Game, left: Int) -> (Int, Int) {
   var spans = game.island.unmarked().map(mat => (Int(mat.span.left), Int(mat.span.right)))
   spans.push((left, left + game.mat_width()))
 
@@ -158,7 +158,17 @@ fn width_after(game: Game, left: Int) -> Int {
     }
   }
 
-  high - low
+  (low, high)
+}
+
+// For each place, how many more houses would fit, and whether every red seam would be covered,
+// which is to say that no ground would be lost.
+fn prospects(game: Game) -> List<(Int, Bool)> {
+  ground = game.island.ground
+  List.filled_by(26 - game.mat_width(), left => {
+    (low, high) = ground_after(game, left)
+    ((high - low) / 3 - game.houses.size, low <= ground.left and ground.right <= high)
+  })
 }
 
 test "in any game, the advice for a last mat is what a slow model gives" (
@@ -171,23 +181,27 @@ test "in any game, the advice for a last mat is what a slow model gives" (
     waiting = game.boats.count(boat => game.turn - boat.since == 2)
     said = advice(game).text
     if waiting == 0 or said.contains("Cover the stake") {
-      expect not said.contains("too late") and not said.contains("with this mat")
+      expect ["too late", "with this mat", "have to miss"].all(it => not said.contains(it))
     } else {
-      widest = List.filled_by(26 - game.mat_width(), left => width_after(game, left)).max() else 0
-      housed = min(widest / 3 - game.houses.size, waiting)
+      places = prospects(game)
+      housed = min(places.map(it => it.0).max() else 0, waiting)
       lacking = 3 * (game.houses.size + housed) - game.island.ground.width()
       expect housed <= 0 or 0 < lacking <= game.mat_width()
       asked = "by {lacking.with_noun("column", "columns")} with this mat to house"
       families = waiting.with_noun("family", "families")
-      expect said.ends_with(
-        if housed <= 0 {
-          "It's too late to make room for {families}."
-        } else if housed < waiting {
-          "{asked} {housed} of {families}."
-        } else {
-          "{asked} {families}."
-        }
-      )
+      offered = if housed < waiting {
+        "{asked} {housed} of {families}."
+      } else {
+        "{asked} {families}."
+      }
+
+      if housed <= 0 {
+        expect said.ends_with("It's too late to make room for {families}.")
+      } else if places.any(((room, covers)) => covers and room >= housed) {
+        expect said.ends_with(offered)
+      } else {
+        expect said == "Widen {offered} You'll have to miss a red seam."
+      }
     }
 
     _ = game.play(players.next_place(game, steady_turns))
