@@ -180,13 +180,7 @@ pub fn advice(game: Game) -> Remark {
 // Some place would house a family on its last mat, but each that houses the most misses a red seam.
 spec fn must_miss_a_seam(game: Game) -> Bool {
   not game.is_over() and game.most_saved() > 0 and every left in 0..=columns - game.mat_width() {
-    game.saved_by(left) < game.most_saved() or not covers_all(game, left)
-  }
-}
-
-spec fn covers_all(game: Game, left: Int) -> Bool {
-  every seam in 0..columns {
-    not warnings.is_parting(game.island, seam) or left < seam < left + game.mat_width()
+    game.saved_by(left) < game.most_saved() or not game.covers_red_seams(left)
   }
 }
 
@@ -202,13 +196,18 @@ spec fn offer(game: Game, housed: Int, waiting: Int) -> Str {
 }
 
 // What it takes to house those with the fewest mats left, who are at the front of the queue. On
-// their last mat, it only asks for room that the mat can make.
+// their last mat, it only asks for what one place can do.
 fn advice_for_boats(game: Game, red_seams: Int) -> Text {
   proved require not game.boats.is_empty()
   claim if red_seams > 0 { result.contains("red seam") }
   spec on_last_mat = game.boats.count(boat => game.turn - boat.since == 2)
   claim if on_last_mat > 0 {
-    result.ends_with(offer(game, game.most_saved(), on_last_mat))
+    if must_miss_a_seam(game) {
+      result
+        == "Widen {offer(game, game.most_saved(), on_last_mat)} You'll have to miss a red seam."
+    } else {
+      result.ends_with(offer(game, game.most_saved(), on_last_mat))
+    }
   }
 
   mats = game.boats[0].mats_left(game.turn)
@@ -228,5 +227,9 @@ fn advice_for_boats(game: Game, red_seams: Int) -> Text {
   whom = if housed == waiting { families } else { "{housed} of {families}" }
   wanted = "{shortfall.with_noun("column", "columns")} {when} to house {whom}"
   prove if on_last_mat > 0 { offer(game, housed, waiting) == "by {wanted}." }
+  if mats == 1 and not game.covering_places().any(left => game.saved_by(left) == housed) {
+    return "Widen by {wanted}. You'll have to miss a red seam."
+  }
+
   if red_seams == 0 { "Widen by {wanted}." } else { "{cover}, and widen by {wanted}." }
 }

@@ -268,7 +268,7 @@ test "in any game, the description lists just the seams that a mat has to cross"
     seams = listed.replace(".", "").split(',').list().filter_map(it => it.trim().to_int())
     advised = advice(game).text
     if ["No seam", "A family", "Widen"].any(it => advised.starts_with(it)) {
-      expect seams.is_empty()
+      expect seams.is_empty() == not advised.ends_with("You'll have to miss a red seam.")
     }
 
     if advised.starts_with("Cover the") {

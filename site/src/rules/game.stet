@@ -301,6 +301,7 @@ pub fn Game.saved_by(self, left: Int) -> Int {
 pub fn Game.most_saved(self) -> Int {
   spec last = columns - @mat_width()
   claim 0 <= result <= @boats.size
+  claim if @is_over() { result == 0 }
   claim if not @is_over() {
     every left in 0..=last { @saved_by(left) <= result }
   }
@@ -320,6 +321,32 @@ pub fn Game.most_saved(self) -> Int {
   }
 
   most
+}
+
+// The places at which this turn's mat would cover every red seam.
+pub fn Game.covering_places(self) -> List<Int> {
+  claim every left: Int {
+    result.has(left) == (0 <= left <= columns - @mat_width() and @covers_red_seams(left))
+  }
+
+  seams = warnings.parting_seams(@island)
+  width = @mat_width()
+  var places = List<Int>()
+  for left in 0..columns - width + 1 {
+    invariant every tried: Int {
+      places.has(tried) == (0 <= tried < left and @covers_red_seams(tried))
+    }
+
+    if seams.all(seam => left < seam < left + width) { places.push(left) }
+  }
+
+  places
+}
+
+pub spec fn Game.covers_red_seams(self, left: Int) -> Bool {
+  every seam in 0..columns {
+    not warnings.is_parting(@island, seam) or left < seam < left + @mat_width()
+  }
 }
 
 fn Game.receive_family(edit self) -> Arrival {
