@@ -146,6 +146,31 @@ test "a last mat is asked to cover and to widen when one place does both" {
     == "Cover the red seam, and widen by 2 columns with this mat to house 1 family."
 }
 
+test "seams that no place covers are left for the ground that can be saved" {
+  places: List<Int> = [9, 3, 0, 18, 1, 8, 16, 3, 0, 11, 5, 15, 20, 2, 14, 5, 3, 12]
+  expect said_after(places).1
+    == "You can't cover every red seam, so save the most ground that you can."
+
+  // The seams after columns 1, 2 and 12 are red. A mat at 0 covers two of them, and one at 7 just
+  // one.
+  widths = [0, 7].map(left => Round.replay(1, :lively, places + [left])?.game.island.ground.width())
+  expect widths == [13, 23]
+}
+
+test "seams that one place covers are simply asked for" {
+  expect said_after([8, 11, 12, 8, 18, 15, 1]).1 == "Cover the 2 red seams."
+}
+
+test "while a family waits, seams that no place covers are a choice" {
+  expect said_after([1, 8, 9, 15, 6, 17, 11, 3, 19, 1, 4, 5, 4, 18, 12, 0]).1
+    == "Choose which red seam to cover, and widen by 2 columns within 3 mats to house 1 family."
+  places = [
+    8, 19, 2, 13, 11, 7, 1, 12, 7, 18, 18, 7, 16, 18, 7, 1, 5, 1, 7, 5, 10, 10, 5, 5, 12, 6, 10,
+  ]
+  expect said_after(places).1
+    == "Choose which red seam to cover. It's too late to make room for 1 family."
+}
+
 // A slow model of the rot and the drift, which spreads out from the stake one overlap at a time.
 fn ground_after(game: Game, left: Int) -> (Int, Int) {
   var spans = game.island.unmarked().map(mat => (Int(mat.span.left), Int(mat.span.right)))
