@@ -114,20 +114,34 @@ pub fn description(game: Game) -> Text {
 
 // The most pressing thing to do with this turn's mat.
 pub fn advice(game: Game) -> Remark {
-  // Whenever a seam is red, the advice speaks of it, unless the stake is about to be bare.
-  claim if any seam in 0..columns {
+  spec is_stake_held = any mat in game.island.unmarked() { mat.span.covers(anchor) }
+  spec has_red_seam = any seam in 0..columns {
     game.island.ground.crosses(seam) and game.hold_of(seam) == :parting
-  } {
+  }
+
+  // Whenever a seam is red, the advice speaks of it, unless the stake is about to be bare.
+  claim if has_red_seam {
     result.text.contains("red seam")
       or (result.text.contains("Cover the stake") and every mat in game.island.mats {
         not mat.span.covers(anchor) or game.island.is_marked(mat)
       })
   }
 
+  // It never asks for seams that the mat can't cover, and says that they can't be only if it's so.
+  claim if result.text.starts_with("Cover") { can_cover(game) }
+  claim if game.turn > 0 and is_stake_held and has_red_seam and not must_miss_a_seam(game) {
+    if can_cover(game) {
+      result.text.starts_with("Cover the ")
+    } else {
+      result.text.starts_with("Choose which red seam to cover")
+        or result.text == "You can't cover every red seam, so save the most ground that you can."
+    }
+  }
+
   // On a last mat, it offers to house just as many families as the best place would. It asks for
   // the red seams too only if one place does both.
   spec waiting = game.boats.count(boat => game.turn - boat.since == 2)
-  claim if waiting > 0 and any mat in game.island.unmarked() { mat.span.covers(anchor) } {
+  claim if waiting > 0 and is_stake_held {
     if must_miss_a_seam(game) {
       result.text
         == "Widen {offer(game, game.most_saved(), waiting)} You'll have to miss a red seam."
@@ -175,6 +189,10 @@ pub fn advice(game: Game) -> Remark {
       else => "Cover the {parting.size} red seams, or as many as you can."
     },
   }
+}
+
+spec fn can_cover(game: Game) -> Bool {
+  any left in 0..=columns - game.mat_width() { game.covers_red_seams(left) }
 }
 
 // Some place would house a family on its last mat, but each that houses the most misses a red seam.

@@ -233,6 +233,34 @@ test "in any game, the advice for a last mat is what a slow model gives" (
   }
 }
 
+test "in any game, the advice asks for every red seam just when some place would lose no ground" (
+  lake: Lake,
+  steady_turns: u8,
+) {
+  set_time_limit(120s)
+  var game = Game(lake)
+  while not game.is_over() {
+    said = advice(game).text
+    seams = warnings.parting_seams(game.island).size
+    can_keep_all = prospects(game).any(it => it.1)
+    if game.turn == 0 {
+      expect can_keep_all
+    } else if seams > 0 and not said.contains("Cover the stake") and not said.contains("to miss") {
+      cover = if seams == 1 { "Cover the red seam" } else { "Cover the {seams} red seams" }
+      if not game.boats.is_empty() or game.columns_needed() > game.island.ground.width() {
+        begins = if can_keep_all { cover } else { "Choose which red seam to cover" }
+        expect said.starts_with("{begins}, and widen by") or said.starts_with("{begins}. It's too")
+      } else if can_keep_all {
+        expect said == "{cover}."
+      } else {
+        expect said == "You can't cover every red seam, so save the most ground that you can."
+      }
+    }
+
+    _ = game.play(players.next_place(game, steady_turns))
+  }
+}
+
 test "the families' news is in the order that it happened, between the island's and the season's" {
   expect said_after([15, 15]).0
     == ["A section drifts away.", "No room: 2 families take to the boats."]
