@@ -128,9 +128,9 @@ pub fn advice(game: Game) -> Remark {
   }
 
   // It never asks for seams that the mat can't cover, and says that they can't be only if it's so.
-  claim if result.text.starts_with("Cover") { can_cover(game) }
+  claim if result.text.starts_with("Cover") { game.can_cover_red_seams() }
   claim if game.turn > 0 and is_stake_held and has_red_seam and not must_miss_a_seam(game) {
-    if can_cover(game) {
+    if game.can_cover_red_seams() {
       result.text.starts_with("Cover the ")
     } else {
       result.text.starts_with("Choose which red seam to cover")
@@ -173,26 +173,29 @@ pub fn advice(game: Game) -> Remark {
     when = if turns == 1 { "after this mat" } else { "in {turns} mats" }
     needed = shortfall.with_noun("column", "columns")
     return Remark {
-      text: match parting.size {
-        0 => "A family arrives {when}. Widen the island by {needed}."
-        1 => "Cover the red seam, and widen by {needed} for the family due {when}."
-        else =>
-          "Cover the {parting.size} red seams, and widen by {needed} for the family due {when}."
+      text: if parting.is_empty() {
+        "A family arrives {when}. Widen the island by {needed}."
+      } else {
+        "{advice_for_seams(game, parting.size)}, and widen by {needed} for the family due {when}."
       },
     }
   }
 
   Remark {
-    text: match parting.size {
-      0 => "No seam opens this turn, so get ahead of the rot."
-      1 => "Cover the red seam."
-      else => "Cover the {parting.size} red seams, or as many as you can."
+    text: if parting.is_empty() {
+      "No seam opens this turn, so get ahead of the rot."
+    } else if game.covering_places().is_empty() {
+      "You can't cover every red seam, so save the most ground that you can."
+    } else {
+      "{advice_for_seams(game, parting.size)}."
     },
   }
 }
 
-spec fn can_cover(game: Game) -> Bool {
-  any left in 0..=columns - game.mat_width() { game.covers_red_seams(left) }
+// How the advice begins, when a seam is red.
+fn advice_for_seams(game: Game, red_seams: Int) -> Text {
+  if game.covering_places().is_empty() { return "Choose which red seam to cover" }
+  if red_seams == 1 { "Cover the red seam" } else { "Cover the {red_seams} red seams" }
 }
 
 // Some place would house a family on its last mat, but each that houses the most misses a red seam.
@@ -218,6 +221,13 @@ spec fn offer(game: Game, housed: Int, waiting: Int) -> Str {
 fn advice_for_boats(game: Game, red_seams: Int) -> Text {
   proved require not game.boats.is_empty()
   claim if red_seams > 0 { result.contains("red seam") }
+  claim if result.starts_with("Cover") { game.can_cover_red_seams() }
+  claim if red_seams > 0 and not must_miss_a_seam(game) {
+    result.starts_with(
+      if game.can_cover_red_seams() { "Cover the " } else { "Choose which red seam to cover" }
+    )
+  }
+
   spec on_last_mat = game.boats.count(boat => game.turn - boat.since == 2)
   claim if on_last_mat > 0 {
     if must_miss_a_seam(game) {
@@ -234,7 +244,7 @@ fn advice_for_boats(game: Game, red_seams: Int) -> Text {
   prove if on_last_mat > 0 { waiting == on_last_mat }
   housed = if mats == 1 { game.most_saved() } else { waiting }
   families = waiting.with_noun("family", "families")
-  cover = if red_seams == 1 { "Cover the red seam" } else { "Cover the {red_seams} red seams" }
+  cover = advice_for_seams(game, red_seams)
   if housed == 0 {
     too_late = "It's too late to make room for {families}."
     return if red_seams == 0 { too_late } else { "{cover}. {too_late}" }

@@ -329,6 +329,8 @@ pub fn Game.covering_places(self) -> List<Int> {
     result.has(left) == (0 <= left <= columns - @mat_width() and @covers_red_seams(left))
   }
 
+  claim result.is_empty() == not @can_cover_red_seams()
+
   seams = warnings.parting_seams(@island)
   width = @mat_width()
   var places = List<Int>()
@@ -340,7 +342,12 @@ pub fn Game.covering_places(self) -> List<Int> {
     if seams.all(seam => left < seam < left + width) { places.push(left) }
   }
 
+  prove places.is_empty() or places.has(places[0])
   places
+}
+
+pub spec fn Game.can_cover_red_seams(self) -> Bool {
+  any left in 0..=columns - @mat_width() { @covers_red_seams(left) }
 }
 
 pub spec fn Game.covers_red_seams(self, left: Int) -> Bool {
