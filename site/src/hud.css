@@ -54,14 +54,14 @@ dd small { color: var(--mist); font-size: max(0.67em, 0.65rem); font-weight: 500
 .news .tone-good { background: #17743f }
 .news .tone-bad, .advice.tone-bad { background: #b32d1a }
 
-/* The advice has only the water below the ruler. */
+/* The advice has only the water below the ruler, which on an upright phone holds two lines. */
 .advice {
   position: absolute;
   inset: auto 0 min(1.1rem, 2vh);
   width: fit-content;
   max-width: calc(100% - 1.5rem);
   margin: 0 auto;
-  font-size: clamp(0.8rem, 2.7vh, 1rem);
+  font-size: clamp(0.8rem, min(2.7vh, 4vw), 1rem);
   pointer-events: none;
 }
 
@@ -87,4 +87,9 @@ dd small { color: var(--mist); font-size: max(0.67em, 0.65rem); font-weight: 500
 @media (max-height: 320px) {
   .news.crowded { row-gap: 0; font-size: 0.625rem }
   .news.crowded p { line-height: 1 }
+}
+
+/* Here the longest advice has to fit on one line. */
+@media (max-height: 320px) and (max-width: 599px) {
+  .advice { font-size: 0.75rem }
 }

@@ -100,6 +100,53 @@ test "in any window, the advice to cover and to widen stays under the ruler" {
   expect_clear(tab, [".advice"])
 }
 
+// A search of 60,000 games found none longer than these.
+test "in any window, the longest advice for seams that can't all be covered stays under the ruler" {
+  set_time_limit(120s)
+  (lake, places, advised) = each(
+    (
+      2,
+      [
+        10, 4, 2, 15, 0, 13, 6, 13, 9, 8, 0, 3, 14, 13, 2, 11, 7, 18, 12, 12, 3, 19, 0, 3, 8, 5, 15,
+        6, 15, 17, 15, 14, 20, 17, 6,
+      ].list(),
+      "Choose which red seam to cover, and widen by 12 columns within 3 mats to house 4 families.",
+    ),
+    (
+      3,
+      [
+        4, 7, 3, 13, 0, 18, 0, 3, 0, 14, 8, 12, 4, 19, 7, 12, 16, 4, 3, 18, 18, 5, 11, 4, 12, 2, 6,
+        20, 8, 2, 5, 7, 1, 19,
+      ].list(),
+      "Choose which red seam to cover, and widen by 3 columns for the family due after this mat.",
+    ),
+    (
+      1,
+      [
+        8, 5, 5, 8, 7, 19, 0, 20, 15, 19, 19, 12, 7, 7, 18, 5, 13, 19, 10, 0, 3, 14, 11, 1, 3, 14,
+        0,
+      ].list(),
+      "Choose which red seam to cover. It's too late to make room for 2 families.",
+    ),
+    (
+      3,
+      [
+        9, 16, 16, 18, 6, 5, 0, 7, 0, 10, 12, 12, 16, 3, 5, 9, 12, 18, 0, 0, 6, 0, 4, 16, 12, 5, 6,
+      ].list(),
+      "Widen by 3 columns with this mat to house 1 of 2 families. You'll have to miss a red seam.",
+    ),
+    (
+      1,
+      [9, 3, 0, 18, 1, 8, 16, 3, 0, 11, 5, 15, 20, 2, 14, 5, 3, 12].list(),
+      "You can't cover every red seam, so save the most ground that you can.",
+    ),
+  )
+  tab = open_tab("/")
+  continue_as(tab, places, lake: lake)
+  expect tab.texts(css(".advice")) == [advised]
+  expect_clear(tab, [".advice"])
+}
+
 test "in any window, the whole title shows, with a record, an invitation and a kept game" {
   set_time_limit(120s)
   tab = open_tab("/?lake=9999&pace=lively")
