@@ -5,6 +5,7 @@ A page test's Back loads the page afresh, but a real browser wakes the page that
 """
 import functools
 import http.server
+import itertools
 import json
 import os
 import shutil
@@ -120,6 +121,64 @@ def back_after_three_more_mats(tab):
     assert "Widen by 2 columns with this mat to house 1 family." in tab.shown(), tab.shown()
 
 
+# The buttons to click on the title, while a game is kept. LAY lays a mat.
+LAY = "lay"
+BEFORE_LEAVING = [[], ["Start"], ["Continue", LAY], ["Continue", "How to play"]]
+WHILE_AWAY = [
+    ["Continue"], ["Continue", LAY], ["Start", LAY], ["Continue", "Pause", "Give up this island"],
+]
+
+
+def do(tab, steps):
+    for step in steps:
+        tab.lay(after=0) if step == LAY else tab.click(step)
+
+
+def keep_a_game(tab):
+    tab.visit("?lake=1")
+    do(tab, ["Start", LAY])
+    tab.visit("?lake=2")
+
+
+def comes_back_to_the_kept_game(tab, before_leaving, while_away, way_back):
+    keep_a_game(tab)
+    if way_back == "forward":
+        tab.visit("?lake=3")
+    do(tab, before_leaving)
+    kept_then, island = tab.kept(), tab.run("lake.ariaLabel")
+
+    if way_back == "forward":
+        tab.step(-1)
+    else:
+        tab.visit("?lake=3")
+    do(tab, while_away)
+    kept_now = tab.kept()
+
+    tab.step(1 if way_back == "forward" else -1)
+    shown = tab.shown()
+    assert tab.kept() == kept_now
+    if before_leaving and kept_now == kept_then:
+        assert "Resume" in shown or "Got it" in shown, shown
+        assert tab.run("lake.ariaLabel") == island
+    else:
+        tab.go("location.reload()", "loaded")
+        assert shown == tab.shown(), f"it showed {shown!r}, and a reload {tab.shown()!r}"
+
+
+def an_ending_is_still_there(tab):
+    keep_a_game(tab)
+    tab.click("Continue")
+    while tab.kept():
+        tab.lay(after=1700)
+
+    # It's left while the last mat is still settling, and then again on the ending.
+    for _ in range(2):
+        keep_a_game(tab)
+        tab.step(-2)
+        tab.wait(2000)
+        assert "Play again" in tab.shown(), tab.shown()
+
+
 class Files(http.server.SimpleHTTPRequestHandler):
     def log_message(self, *_):
         pass
@@ -145,6 +204,10 @@ def main():
             try:
                 tab = Tab(browser, f"http://127.0.0.1:{server.server_port}")
                 back_after_three_more_mats(tab)
+                an_ending_is_still_there(tab)
+                for case in itertools.product(BEFORE_LEAVING, WHILE_AWAY, ["back", "forward"]):
+                    print(case, flush=True)
+                    comes_back_to_the_kept_game(tab, *case)
             finally:
                 browser.terminate()
 
