@@ -19,7 +19,7 @@ claim never uses Round.replay except [Kept.round]
 claim never uses play.start except [screens.Title, screens.Ending]
 claim never uses play.continue_kept except [screens.Title]
 claim never uses play.give_up except [screens.Paused]
-claim never uses play.show_title except [play.give_up, screens.Ending]
+claim never uses play.show_title except [play.give_up, screens.Ending, leave_outdated_game]
 claim never uses Round.press except [play.press]
 claim never uses play.press except [play.lay_mat]
 claim never uses play.lay_mat except [keys.press, stage.press]
@@ -74,4 +74,18 @@ fn open_help() {
 fn close_help() {
   @shows_help = false
   if play.screen == :paused { play.resume() }
+}
+
+// Back or Forward may wake the page just as it was left. If the kept game has changed meanwhile,
+// going on with this one would take back the mats that were laid since.
+task leave_outdated_game {
+  loop {
+    await Window.wait_for(["pagehide"])
+    kept_then = keeping.newest()
+    await Window.wait_for(["pageshow"])
+    if @is_in_game and not play.game.is_over() and keeping.newest() != kept_then {
+      @shows_help = false
+      play.show_title()
+    }
+  }
 }
