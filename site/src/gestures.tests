@@ -1,5 +1,6 @@
 import test_tabs { BrowserTab, css, open_blank_tab, open_tab, wait }
-import ./visits { lose, mats_laid }
+import ./rules/round { Round }
+import ./visits { lay_all, lose, mats_laid }
 
 with test_tabs
 
@@ -83,6 +84,23 @@ test "on any button of any screen, a double click or tap does no more than a sin
   once = state(tab)
   press_at(tab, x + 3.0, y + 3.0, is_finger)
   expect state(tab) == once
+}
+
+test "a late tap doesn't skip the ending, but a later one plays again" {
+  set_time_limit(120s)
+  tab = open_blank_tab()
+  tab.add_touch_screen()
+  tab.resize(844, 340)
+  tab.visit("/?lake=1")
+  tab.set_frame_rate(10)
+  tab.tap("Start")
+  lay_all(tab, Round(1, :lively), [0, 19, 0, 19, 0, 19, 0, 21])
+  wait(2s)
+  press_at(tab, 185.0, 215.0, true)
+  expect tab.is_visible("1 season afloat")
+  wait(2s)
+  press_at(tab, 185.0, 215.0, true)
+  expect mats_laid(tab) == "0 of 5 mats laid this season"
 }
 
 test "holding Escape leaves the game paused" {
