@@ -1,6 +1,6 @@
 import test_tabs { BrowserTab, css, open_blank_tab, open_tab, wait }
 import ./rules/round { Round }
-import ./visits { lay_all, lose, mats_laid }
+import ./visits { continue_as, lay_all, lose, mats_laid }
 
 with test_tabs
 
@@ -57,15 +57,17 @@ fn showing(scene: Scene) -> BrowserTab {
 fn state(tab: BrowserTab) -> Text { tab.screen().replace("Mute, on", "Mute") }
 
 // While a dialog is open, every point of the window is its own or its backdrop's.
-fn press_at(tab: BrowserTab, x: F64, y: F64, is_finger: Bool) {
+fn press_at(tab: BrowserTab, x: F64, y: F64, is_finger: Bool, held: Duration = 0s) {
   front = css(if tab.count(css("dialog")) > 0 { "dialog" } else { "main" })
   box = tab.bounding_box(front)
   if is_finger {
     tab.finger_down(front, x - box.x, y - box.y)
+    wait(held)
     tab.finger_up()
   } else {
     tab.point_at(front, x - box.x, y - box.y)
     tab.pointer_down()
+    wait(held)
     tab.pointer_up()
   }
 }
@@ -101,6 +103,53 @@ test "a late tap doesn't skip the ending, but a later one plays again" {
   wait(2s)
   press_at(tab, 185.0, 215.0, true)
   expect mats_laid(tab) == "0 of 5 mats laid this season"
+}
+
+// The mat that loses the game has just been laid, and the ending comes 1.7 seconds later.
+fn just_lost() -> BrowserTab {
+  tab = open_blank_tab()
+  tab.add_touch_screen()
+  tab.resize(844, 340)
+  tab.visit("/?lake=1")
+  tab.set_frame_rate(10)
+  continue_as(tab, [0, 19, 0, 19, 0, 19, 0])
+  tab.press("space")
+  tab
+}
+
+fn middles_of_ending_buttons() -> List<(F64, F64)> {
+  tab = just_lost()
+  wait(2500ms)
+  boxes = tab.bounding_boxes(css(".ending button"))
+  tab.close()
+  boxes.map(box => (box.x + box.width / 2.0, box.y + box.height / 2.0))
+}
+
+test "any button of the ending looks unready and ignores presses for 3 seconds, and no longer" {
+  set_time_limit(120s)
+  (x, y) = each(middles_of_ending_buttons())
+  is_finger = each(false, true)
+  tab = just_lost()
+
+  // The first press begins before the ending appears, and the last ends after it's ready.
+  wait(1500ms)
+  press_at(tab, x, y, is_finger, held: 400ms)
+  unready = tab.screen()
+  expect tab.is_visible("1 season afloat")
+  for _ in 0..5 {
+    press_at(tab, x, y, is_finger, held: 100ms)
+    expect tab.screen() == unready
+    expect tab.texts(css(".ending button")).all(button => tab.is_disabled(button))
+    wait(100ms)
+  }
+
+  press_at(tab, x, y, is_finger, held: 300ms)
+  expect tab.is_focused("Play again") and tab.copied() is none
+  expect tab.texts(css(".ending button")).all(button => tab.is_enabled(button))
+
+  ready = tab.screen()
+  press_at(tab, x, y, is_finger)
+  expect tab.screen() != ready
 }
 
 test "holding Escape leaves the game paused" {
