@@ -1,6 +1,6 @@
 import test_tabs { css, open_blank_tab, open_tab, role, wait }
 import ./rules/round { Round }
-import ./visits { figures, lay_at, lose, mats_laid, play_first_season, playing }
+import ./visits { figures, lay_at, lose, lose_and_wait, mats_laid, play_first_season, playing }
 
 with test_tabs
 
@@ -104,7 +104,7 @@ test "a lost game is summed up, and the next starts afresh" {
   tab = playing()
 
   // The second mat leaves room for one house of three, and the eighth ends the newcomer's wait.
-  lose(tab)
+  lose_and_wait(tab)
   expect tab.texts(css(".summary h2")) == ["1 season afloat"]
   expect tab.is_visible("You laid 8 mats on lake 1.")
   tab.click("Play again")

@@ -1,5 +1,6 @@
 // A press often changes the screen. This keeps the rest of the same gesture from acting on the new
-// one, by hearing each event before the page's handlers and the dialogs do.
+// one, and any tap or click from acting on a button that isn't ready, by hearing each event before
+// the page's handlers and the dialogs do.
 import browser
 
 const double_click_time = 500ms
@@ -28,12 +29,16 @@ pub fn watch() {
       time: Clock.monotonic(),
     })
 
+    if is_unready(event) { @is_stray = true }
     if @is_stray { drop(event) }
   }, capture: true)
 
+  // A finger moves the focus and clicks as it lifts, perhaps on a button that has appeared since.
+  document.on_mousedown(event => if is_unready(event) { drop(event) }, capture: true)
+
   // A click that's made by a key has no count, and no press of its own.
   document.on_click(event => {
-    if @is_stray and event.detail > 0 { drop(event) }
+    if (@is_stray or is_unready(event)) and event.detail > 0 { drop(event) }
     @is_stray = false
   }, capture: true)
 }
@@ -46,6 +51,10 @@ fn note(press: Press) {
     and (press.x - first.x).hypot(press.y - first.y) < double_click_reach
     and press.target != first.target
   if not @is_stray { @last_press = press }
+}
+
+fn is_unready(event: Event) -> Bool {
+  event.target_element?.closest(`[aria-disabled="true"]`) is not none
 }
 
 fn drop(event: Event) {

@@ -1,6 +1,6 @@
 import test_tabs { BrowserTab, css, open_blank_tab, open_tab, wait }
 import ./rules/round { Round }
-import ./visits { continue_as, lay_all, lose, mats_laid }
+import ./visits { continue_as, lay_all, lose, lose_and_wait, mats_laid }
 
 with test_tabs
 
@@ -30,7 +30,7 @@ test "after a double click on Pause, Space resumes" {
   expect not tab.is_visible("Resume") and mats_laid(tab) == "0 of 5 mats laid this season"
 }
 
-type Scene = title | title_with_continue | playing | paused | help | ending
+type Scene = title | title_with_continue | playing | paused | help | early_ending | ending
 
 fn showing(scene: Scene) -> BrowserTab {
   tab = open_blank_tab()
@@ -47,7 +47,8 @@ fn showing(scene: Scene) -> BrowserTab {
     }
     :paused => tab.press("escape")
     :help => tab.press_in("How to play", "enter")
-    :ending => lose(tab)
+    :early_ending => lose(tab)
+    :ending => lose_and_wait(tab)
   }
 
   tab
@@ -150,6 +151,14 @@ test "any button of the ending looks unready and ignores presses for 3 seconds, 
   ready = tab.screen()
   press_at(tab, x, y, is_finger)
   expect tab.screen() != ready
+}
+
+test "Enter still presses a button of the ending that was chosen early" {
+  tab = just_lost()
+  wait(2s)
+  tab.focus("Change pace")
+  tab.press("enter")
+  expect tab.is_visible("Start")
 }
 
 test "holding Escape leaves the game paused" {

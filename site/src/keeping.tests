@@ -2,7 +2,7 @@ import test_tabs { BrowserTab, css, open_tab, wait }
 import ./rules/game { Game }
 import ./rules/players
 import ./rules/round { Round }
-import ./visits { continue_as, figures, lay_all, lay_at, lose, mats_laid, playing }
+import ./visits { continue_as, figures, lay_all, lay_at, lose, lose_and_wait, mats_laid, playing }
 
 with test_tabs
 
@@ -78,7 +78,7 @@ test "a continued game has its own lake and pace, and Play again keeps that pace
   tab.press("space")
   tab.visit("/?lake=42&pace=lively")
   tab.click("Continue")
-  lose(tab)
+  lose_and_wait(tab)
   tab.click("Challenge a friend")
   expect (tab.copied() else "").ends_with("/?lake=1&pace=gentle")
   tab.click("Play again")

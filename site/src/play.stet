@@ -29,7 +29,7 @@ pub live holds_record = @record_set == records.best(@round.pace)
 // News is timed by the game's clock, so that a pause doesn't use it up.
 pub live is_news_fresh = @round.since_press < 4.0
 
-// Someone who's still pressing Space as the game ends shouldn't skip its summary by accident.
+// Someone who's still tapping or pressing Space as the game ends shouldn't skip its summary.
 pub live has_ending_sunk_in = @round.since_press > 3.0
 
 // An address such as ?lake=42&pace=gentle deals the same mats every time, and suggests a pace.

@@ -1,6 +1,6 @@
 import test_tabs { BrowserTab, css, open_tab, wait }
 import ./rules/round { Round }
-import ./visits { lay_at, lose, play_first_season, playing }
+import ./visits { lay_at, lose, lose_and_wait, play_first_season, playing }
 
 with test_tabs
 
@@ -20,7 +20,7 @@ test "a gentle game beats the gentle record, and leaves a higher lively one alon
   for place in [14, 6, 10, 10, 6] { lay_at(tab, edit round, place) }
 
   expect saved(tab) == `{"gentle":1,"lively":9}`
-  lose(tab)
+  lose_and_wait(tab)
   expect best_shown(tab) == ["That's a new record!"]
 
   tab.click("Play again")

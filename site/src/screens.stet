@@ -88,6 +88,9 @@ pub view Paused() {
 pub view Ending(game: Game) {
   var has_focus_moved = false
 
+  // gestures.stet drops taps and clicks on an unready button. A key can still reach and press it.
+  live is_unready = not play.has_ending_sunk_in
+
   // "Play again" gets the focus late, so it mustn't take it from a button that's been chosen since.
   live offers_replay = play.has_ending_sunk_in and not @has_focus_moved
   live cause = if game.has_slipped() {
@@ -111,19 +114,24 @@ pub view Ending(game: Game) {
         <Best/>
       }
       <div class="buttons">
-        <button class="primary" autofocus={@offers_replay} on.click={play.start(@pace)}>
+        <button
+          class="primary"
+          aria-disabled={@is_unready}
+          autofocus={@offers_replay}
+          on.click={play.start(@pace)}
+        >
           "Play again"
         </button>
-        <button on.click={play.show_title()}>"Change pace"</button>
+        <button aria-disabled={@is_unready} on.click={play.show_title()}>"Change pace"</button>
       </div>
-      <Challenge game={game}/>
+      <Challenge game={game} is_unready={@is_unready}/>
     </div>
     <Tapestry rows={play.round.history}/>
   </section>
 }
 
 // Copies a link that deals a friend the same mats, at the same pace.
-view Challenge(game: Game) {
+view Challenge(game: Game, is_unready: Bool) {
   var notice = ""
 
   fn copy_link() {
@@ -140,6 +148,8 @@ view Challenge(game: Game) {
     }
   }
 
-  <button class="link" on.click={await copy_link()}>"Challenge a friend"</button>
+  <button class="link" aria-disabled={is_unready} on.click={await copy_link()}>
+    "Challenge a friend"
+  </button>
   <p class="notice" role="status">{@notice}</p>
 }

@@ -1,6 +1,6 @@
 import test_tabs { BrowserTab, css, open_tab, wait }
 import ./rules/slide { Pace }
-import ./visits { lose, play_first_season, playing }
+import ./visits { lose, lose_and_wait, play_first_season, playing }
 
 with test_tabs
 
@@ -20,7 +20,7 @@ test "beating the record is announced, and the friend's link has the score and t
   play_first_season(tab)
 
   // Mats laid at the lake's edges hold for two more seasons, and the fourth ends on its first turn.
-  lose(tab)
+  lose_and_wait(tab)
   expect tab.is_visible("The island slipped its stake.")
   expect tab.is_visible("You laid 16 mats on lake 1.")
   expect tab.texts(css(".summary h2")) == ["3 seasons afloat"]
@@ -83,7 +83,7 @@ test "the tapestry's key names each season, in the class that colors that season
 test "a link deals its own lake's mats, and the friend's link names that lake" {
   set_time_limit(120s)
   tab = playing(address: "/?lake=42")
-  lose(tab)
+  lose_and_wait(tab)
   expect [1, 2, 3].map(turn => thread(tab, turn, "laid")[1]) == ["6", "8", "7"]
   tab.click("Challenge a friend")
   expect (tab.copied() else "").ends_with("/?lake=42&pace=lively")
@@ -94,7 +94,7 @@ fn chosen_pace(tab: BrowserTab) -> List<Text> { tab.texts(css(`.segmented [aria-
 test "a gentle score challenges a friend at the gentle pace" {
   set_time_limit(120s)
   tab = playing(pace: :gentle)
-  lose(tab)
+  lose_and_wait(tab)
   tab.click("Challenge a friend")
   expect (tab.copied() else "").ends_with("/?lake=1&pace=gentle")
   tab.visit("/?lake=1&pace=gentle")
@@ -113,9 +113,9 @@ test "the friend can change the pace, and Play again stays on the linked lake" {
   tab.resize(520, 320)
   tab.click("Lively")
   tab.click("Start")
-  lose(tab)
+  lose_and_wait(tab)
   tab.click("Play again")
-  lose(tab)
+  lose_and_wait(tab)
   tab.click("Challenge a friend")
   expect (tab.copied() else "").ends_with("/?lake=42&pace=lively")
 }
@@ -141,7 +141,7 @@ fn game_with_a_late_first_mat(tab: BrowserTab) -> (Text, List<Text?>) {
 }
 
 fn lake_of_lost_game(tab: BrowserTab) -> Text {
-  lose(tab)
+  lose_and_wait(tab)
   [line] = tab.texts(css(".summary p")).filter(it => it.starts_with("You laid")) else {
     panic("no summary")
   }

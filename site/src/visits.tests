@@ -66,6 +66,12 @@ pub fn lose(tab: BrowserTab) {
   wait(2s)
 }
 
+// As `lose` does, and then waits until the ending's buttons are ready.
+pub fn lose_and_wait(tab: BrowserTab) {
+  lose(tab)
+  wait(600ms)
+}
+
 // `round` is a copy of the page's game, which says when to press. The page has to be at 10 frames
 // a second.
 pub fn lay_at(tab: BrowserTab, edit round: Round, place: Int) {
