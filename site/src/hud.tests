@@ -147,6 +147,35 @@ test "in any window, the longest advice for seams that can't all be covered stay
   expect_clear(tab, [".advice"])
 }
 
+// "at risk" is 30 to 48 pixels wide, depending on the font. This looks along the middle of its
+// small letters, for one such word about `middle`, with no other ink near it.
+fn expect_one_warning(tab: BrowserTab, layout: Layout, middle: F64) {
+  ink = List.filled_by(73, step => F64(step - 36)).filter(offset => {
+    x = middle + offset
+    0.0 <= x < layout.width and tab.color_at(css("canvas"), x, layout.ruler() + 16.0).r > 160
+  })
+
+  (first, last) = (ink.first() else 0.0, ink.last() else 0.0)
+  is_one_word = -24.0 <= first < -12.0 and 12.0 < last <= 24.0 and (first + last).abs() <= 5.0
+  expect (layout.width, layout.height, is_one_word) == (layout.width, layout.height, true)
+}
+
+// On lake 1 these leave columns 10 to 14, with the stake about to be bare.
+const all_at_risk = [0, 14, 0, 15, 0, 4, 0, 0, 19, 19]
+
+test "on an upright phone, an island that's all at risk is told so once" {
+  (width, height) = each((390, 664), (320, 454))
+  tab = open_tab("/")
+  tab.resize(width, height)
+  continue_as(tab, all_at_risk)
+  wait(200ms)
+  expect tab.name_of(css("canvas")).starts_with("An island on columns 11 to 14,")
+  expect tab.texts(css(".advice"))
+    == ["The last mat on the stake is rotting. Cover the stake, or lose everything!"]
+  layout = Layout(F64(width), F64(height))
+  expect_one_warning(tab, layout, layout.x(12.0))
+}
+
 test "in any window, the whole title shows, with a record, an invitation and a kept game" {
   set_time_limit(120s)
   tab = open_tab("/?lake=9999&pace=lively")
