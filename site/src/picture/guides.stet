@@ -89,8 +89,7 @@ pub fn paint_ground(brush: Brush, island: Island) {
     paint_bar(brush, column, color, width)
   }
 
-  paint_risk(brush, island.ground.left, safe.left)
-  paint_risk(brush, safe.right, island.ground.right)
+  for stretch in warnings.stretches_at_risk(island) { paint_risk(brush, stretch) }
 }
 
 fn paint_bar(brush: Brush, column: Int, color: Str, width: F64) {
@@ -99,11 +98,10 @@ fn paint_bar(brush: Brush, column: Int, color: Str, width: F64) {
   brush.line([(layout.x(F64(column)) + 4.5, y), (layout.x(F64(column + 1)) - 4.5, y)], color, width)
 }
 
-fn paint_risk(brush: Brush, left: Int, right: Int) {
-  if left >= right { return }
+fn paint_risk(brush: Brush, stretch: Span) {
   brush.pen.font = "600 13px system-ui, sans-serif"
   brush.pen.text_align = :center
   brush.pen.fill_style = "#ffd2c7"
-  x = brush.layout.x(F64(left + right) / 2.0).clamp(24.0, max(brush.layout.width - 24.0, 24.0))
-  brush.pen.fill_text("at risk", x, brush.layout.ruler() + 20.0)
+  (x, y) = brush.layout.risk_label(stretch)
+  brush.pen.fill_text("at risk", x, y)
 }

@@ -1,5 +1,7 @@
 // Where the lake's columns and layers fall in a window. All lengths here are in CSS pixels.
-import ../rules/mat { columns }
+import ../rules/mat { Span, columns }
+
+pub const risk_label_width = 48.0
 
 pub data Layout { width: F64, height: F64, column: F64, layer: F64, waterline: F64 }
 
@@ -29,6 +31,13 @@ pub fn Layout.rail(self) -> F64 {
 
 // How far down the window the ruler is.
 pub fn Layout.ruler(self) -> F64 { @y(5.4) }
+
+// The middle of the baseline of "at risk", under this stretch of ground.
+pub fn Layout.risk_label(self, stretch: Span) -> (F64, F64) {
+  half = risk_label_width / 2.0
+  middle = @x(F64(stretch.left + stretch.right) / 2.0)
+  (middle.clamp(half, max(@width - half, half)), @ruler() + 20.0)
+}
 
 // The middle of a seam's sign, and its radius.
 pub fn Layout.sign(self, seam: Int) -> (F64, F64) {

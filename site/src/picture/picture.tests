@@ -1,8 +1,9 @@
 import random
 import ../rules/game { Game, Lake }
 import ../rules/players
+import ../rules/warnings
 import ./households
-import ./layout { Height, Layout, Width }
+import ./layout { Height, Layout, Width, risk_label_width }
 
 // Most mats are piled on the stake, and `glance` is how many hundredths of a second after the press
 // the picture is looked at.
@@ -136,5 +137,30 @@ test "in any game and window, each boat and its number are clear of everything e
     round.advance(2.0)
     expect_boats_clear(round, Layout(F64(width), F64(height)))
     expect_boats_clear(round, Layout(320.0, 454.0))
+  }
+}
+
+test "in any game and window, each warning of risk is inside the window and clear of the other" (
+  lake: Lake,
+  places: List<u8>,
+  width: Width,
+  height: Height,
+) {
+  var game = Game(lake)
+  for place in places {
+    if game.is_over() { return }
+    for layout in [Layout(F64(width), F64(height)), Layout(320.0, 454.0)] {
+      var taken_up_to = 0.0
+      for stretch in warnings.stretches_at_risk(game.island) {
+        (x, y) = layout.risk_label(stretch)
+        expect taken_up_to <= x - risk_label_width / 2.0 and y < layout.height
+        expect x + risk_label_width / 2.0 <= layout.width
+
+        // Two warnings have a space between them.
+        taken_up_to = x + risk_label_width / 2.0 + 8.0
+      }
+    }
+
+    _ = game.play(Int(place) % (26 - game.mat_width()))
   }
 }

@@ -51,6 +51,24 @@ pub fn safe_ground(island: Island) -> Span {
   anchored_span(island.unmarked())
 }
 
+// The unbroken stretches of ground that aren't safe, from left to right.
+pub fn stretches_at_risk(island: Island) -> List<Span> {
+  claim every column in 0..columns {
+    result.any(stretch => stretch.covers(column))
+      == (island.ground.covers(column) and not safe_ground(island).covers(column))
+  }
+
+  // None is empty, and no two meet.
+  claim every stretch in result { stretch.width() > 0 }
+  claim every i in 1..result.size { result[i - 1].right < result[i].left }
+
+  (ground, safe) = (island.ground, safe_ground(island))
+  var stretches = List<Span>()
+  if ground.left < safe.left { stretches.push(Span { left: ground.left, right: safe.left }) }
+  if safe.right < ground.right { stretches.push(Span { left: safe.right, right: ground.right }) }
+  stretches
+}
+
 // Whether a mat on these columns crosses every parting seam.
 pub spec fn heeds(span: Span, island: Island) -> Bool {
   every seam in 0..=columns { not is_parting(island, seam) or span.crosses(seam) }
