@@ -160,7 +160,7 @@ fn expect_one_warning(tab: BrowserTab, layout: Layout, middle: F64) {
   expect (layout.width, layout.height, is_one_word) == (layout.width, layout.height, true)
 }
 
-// On lake 1 these leave columns 10 to 14, with the stake about to be bare.
+// On lake 1 these leave 4 columns, with the stake about to be bare.
 const all_at_risk = [0, 14, 0, 15, 0, 4, 0, 0, 19, 19]
 
 test "on an upright phone, an island that's all at risk is told so once" {
@@ -174,6 +174,29 @@ test "on an upright phone, an island that's all at risk is told so once" {
     == ["The last mat on the stake is rotting. Cover the stake, or lose everything!"]
   layout = Layout(F64(width), F64(height))
   expect_one_warning(tab, layout, layout.x(12.0))
+}
+
+// These have two stretches at risk as near as they can be, and then one at each end of the lake.
+test "in any window, each stretch of ground at risk has its words, whole and clear of the rest" {
+  set_time_limit(120s)
+  (places, middles) = each(
+    (all_at_risk.list(), [12.0].list()),
+    ([17, 5, 10, 11, 0, 4, 1, 12, 0, 0, 20, 4, 0, 19].list(), [11.5, 16.5].list()),
+    ([0, 8, 9, 2, 16, 19, 19, 5, 1, 11, 13].list(), [0.5].list()),
+    ([14, 19, 12, 0, 2, 8, 2, 13, 3, 14, 19, 12].list(), [24.5].list()),
+  )
+  tab = open_tab("/")
+  tab.set_frame_rate(10)
+  continue_as(tab, places)
+  expect_clear(tab, [".advice"])
+  for (width, height) in windows {
+    tab.resize(width, height)
+    wait(200ms)
+    layout = Layout(F64(width), F64(height))
+    for middle in middles {
+      expect_one_warning(tab, layout, layout.x(middle).clamp(24.0, layout.width - 24.0))
+    }
+  }
 }
 
 test "in any window, the whole title shows, with a record, an invitation and a kept game" {

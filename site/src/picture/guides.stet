@@ -5,6 +5,7 @@ import ../rules/mat { Span, columns }
 import ../rules/round { Round }
 import ../rules/warnings
 import ./brush { Brush }
+import ./layout { risk_label_width }
 import ./stack { Ribbon }
 
 const red = "#f0402a"
@@ -103,5 +104,5 @@ fn paint_risk(brush: Brush, stretch: Span) {
   brush.pen.text_align = :center
   brush.pen.fill_style = "#ffd2c7"
   (x, y) = brush.layout.risk_label(stretch)
-  brush.pen.fill_text("at risk", x, y)
+  brush.pen.fill_text("at risk", x, y, risk_label_width)
 }

@@ -1,6 +1,7 @@
 // Where the lake's columns and layers fall in a window. All lengths here are in CSS pixels.
 import ../rules/mat { Span, columns }
 
+// "at risk" is squeezed to this width, if its font is any wider.
 pub const risk_label_width = 48.0
 
 pub data Layout { width: F64, height: F64, column: F64, layer: F64, waterline: F64 }

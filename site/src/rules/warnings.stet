@@ -63,6 +63,9 @@ pub fn stretches_at_risk(island: Island) -> List<Span> {
   claim every i in 1..result.size { result[i - 1].right < result[i].left }
 
   (ground, safe) = (island.ground, safe_ground(island))
+  if ground.width() == 0 { return [] }
+  if safe.width() == 0 { return [ground] }
+
   var stretches = List<Span>()
   if ground.left < safe.left { stretches.push(Span { left: ground.left, right: safe.left }) }
   if safe.right < ground.right { stretches.push(Span { left: safe.right, right: ground.right }) }
