@@ -315,6 +315,8 @@ pub fn Game.most_saved(self) -> Int {
   var most = @saved_by(0)
   for left in 1..columns - @mat_width() + 1 {
     invariant every tried in 0..left { @saved_by(tried) <= most }
+
+    // Some place really does save that many.
     invariant any tried in 0..left { @saved_by(tried) == most }
 
     most = max(most, @saved_by(left))

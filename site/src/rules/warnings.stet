@@ -68,7 +68,10 @@ pub fn stretches_at_risk(island: Island) -> List<Span> {
 
   var stretches = List<Span>()
   if ground.left < safe.left { stretches.push(Span { left: ground.left, right: safe.left }) }
-  if safe.right < ground.right { stretches.push(Span { left: safe.right, right: ground.right }) }
+  if safe.right < ground.right {
+    stretches.push(Span { left: safe.right, right: ground.right })
+  }
+
   stretches
 }
 
@@ -121,8 +124,10 @@ proof fn heeding_saves_the_ground(island: Island, laid: Mat, surviving: [Mat], a
 
   if not heeds(laid.span, island) { return }
 
-  // Every seam is still bound, and the mat that binds one beside the stake lies on the stake.
+  // Every seam is still bound.
   prove every seam in island.ground.left + 1..island.ground.right { is_bound(surviving, seam) }
+
+  // The mat that binds one beside the stake lies on the stake.
   prove is_bound(surviving, anchor) or is_bound(surviving, anchor + 1)
 }
 
