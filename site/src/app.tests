@@ -1,6 +1,8 @@
-import test_tabs { css, open_blank_tab, open_tab, role, wait }
+import test_tabs { css, open_tab, role, wait }
 import ./rules/round { Round }
-import ./visits { figures, lay_at, lose, lose_and_wait, mats_laid, play_first_season, playing }
+import ./visits {
+  at_title, figures, lay_all, lose, lose_and_wait, mats_laid, news, play_first_season, playing,
+}
 
 with test_tabs
 
@@ -18,7 +20,7 @@ test "the figures follow a loss" {
   wait(1s)
   tab.press("space")
   expect figures(tab) == ["Harvest", "0", "10 need 12", "0 of 3", ""]
-  expect tab.texts(css(".news p")) == ["A section drifts away."]
+  expect news(tab) == ["A section drifts away."]
   expect tab.is_visible("A family arrives in 4 mats. Widen the island by 2 columns.")
   expect tab.name_of(css("canvas")) == "An island on columns 6 to 15, with 3 houses."
 }
@@ -43,7 +45,7 @@ test "a well played season brings a family and the dry season" {
   play_first_season(tab)
   expect figures(tab) == ["Dry season", "1", "16 need 12", "0 of 3", ""]
   expect tab.attribute(css("#mends .pips"), "aria-label") == "2 of 3 mends"
-  expect tab.texts(css(".news p")) == [
+  expect news(tab) == [
     "The edge rots away: 1 column lost.",
     "A new family moves in!",
     "The dry season: short reeds, but slow rot.",
@@ -71,7 +73,7 @@ test "a pause holds the mat where it is, and resuming doesn't lay it" {
   tab.press("space")
   expect mats_laid(tab) == "0 of 5 mats laid this season"
   tab.press("space")
-  expect tab.texts(css(".news p")) == ["Mended!"]
+  expect news(tab) == ["Mended!"]
 }
 
 test "after the Pause button, Space lays the mat and doesn't press the button again" {
@@ -96,7 +98,7 @@ test "the gentle pace slides more slowly" {
   tab.click("Start")
   wait(1500ms)
   tab.press("space")
-  expect tab.texts(css(".news p")) == ["A section drifts away."]
+  expect news(tab) == ["A section drifts away."]
 }
 
 test "a lost game is summed up, and the next starts afresh" {
@@ -140,7 +142,7 @@ test "the game waits while the help is open, and goes on from the same place" {
   expect tab.is_visible(role(:dialog, "How to play")) and not tab.is_visible("Resume")
   tab.click("Got it")
   tab.press("space")
-  expect tab.texts(css(".news p")) == ["Mended!"]
+  expect news(tab) == ["Mended!"]
 }
 
 test "the help explains the boats" {
@@ -169,10 +171,7 @@ test "a late Space doesn't skip the summary, but a considered one plays again" {
 }
 
 test "on a phone the figures fit beside the buttons, and a tap lays one mat" {
-  tab = open_blank_tab()
-  tab.add_touch_screen()
-  tab.resize(360, 640)
-  tab.visit("/")
+  tab = at_title(width: 360, height: 640, address: "/", has_touch: true)
   tab.tap("Start")
   expect not tab.overflows_horizontally(css(".top"))
   expect not tab.bounding_box(css(".figures")).overlaps(tab.bounding_box(css(".tools")))
@@ -189,15 +188,12 @@ test "random clicks and keys break nothing" {
 test "the figures count the families that are lost" {
   set_time_limit(120s)
   tab = playing(frame_rate: 10)
-  var round = Round(1, :lively)
 
   // Missing the first two red seams leaves columns 10 to 18, with room for two houses of three.
-  lay_at(tab, edit round, 15)
-  lay_at(tab, edit round, 12)
+  var round = Round(1, :lively)
+  lay_all(tab, edit round, [15, 12])
   expect figures(tab) == ["Harvest", "0", "8 need 12", "0 of 3", ""]
-  expect tab.texts(css(".news p"))
-    == ["A section drifts away.", "No room: 1 family takes to the boats."]
-  for place in [10, 10, 10] { lay_at(tab, edit round, place) }
-
+  expect news(tab) == ["A section drifts away.", "No room: 1 family takes to the boats."]
+  lay_all(tab, edit round, [10, 10, 10])
   expect figures(tab)[3] == "1 of 3"
 }

@@ -1,6 +1,6 @@
-import test_tabs { BrowserTab, css, open_blank_tab, open_tab, wait }
-import ./rules/round { Round }
-import ./visits { continue_as, lay_all, lose, lose_and_wait, mats_laid }
+import test_tabs { BrowserTab, css, open_tab, wait }
+import ./rules/players { nearly_lost }
+import ./visits { at_title, begin_with, continuing, lose, lose_and_wait, mats_laid }
 
 with test_tabs
 
@@ -33,11 +33,7 @@ test "after a double click on Pause, Space resumes" {
 type Scene = title | title_with_continue | playing | paused | help | early_ending | ending
 
 fn showing(scene: Scene) -> BrowserTab {
-  tab = open_blank_tab()
-  tab.add_touch_screen()
-  tab.resize(640, 320)
-  tab.visit("/?lake=1")
-  tab.set_frame_rate(10)
+  tab = at_title(width: 640, height: 320, has_touch: true)
   if scene != :title { tab.press("enter") }
   match scene {
     :title | :playing => {}
@@ -91,13 +87,9 @@ test "on any button of any screen, a double click or tap does no more than a sin
 
 test "a late tap doesn't skip the ending, but a later one plays again" {
   set_time_limit(120s)
-  tab = open_blank_tab()
-  tab.add_touch_screen()
-  tab.resize(844, 340)
-  tab.visit("/?lake=1")
-  tab.set_frame_rate(10)
+  tab = at_title(width: 844, height: 340, has_touch: true)
   tab.tap("Start")
-  lay_all(tab, Round(1, :lively), [0, 19, 0, 19, 0, 19, 0, 21])
+  begin_with(tab, nearly_lost + [21])
   wait(2s)
   press_at(tab, 185.0, 215.0, true)
   expect tab.is_visible("1 season afloat")
@@ -108,12 +100,7 @@ test "a late tap doesn't skip the ending, but a later one plays again" {
 
 // The mat that loses the game has just been laid, and the ending comes 1.7 seconds later.
 fn just_lost() -> BrowserTab {
-  tab = open_blank_tab()
-  tab.add_touch_screen()
-  tab.resize(844, 340)
-  tab.visit("/?lake=1")
-  tab.set_frame_rate(10)
-  continue_as(tab, [0, 19, 0, 19, 0, 19, 0])
+  tab = continuing(nearly_lost, width: 844, height: 340, has_touch: true)
   tab.press("space")
   tab
 }

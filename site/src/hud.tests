@@ -2,7 +2,9 @@ import test_tabs { BoundingBox, BrowserTab, css, open_tab, wait }
 import ./picture/layout { Layout }
 import ./rules/players
 import ./rules/round { Round }
-import ./visits { continue_as, just_after, lay_at, play_first_season, playing }
+import ./visits {
+  advice, continuing, game_key, just_after, lay_all, play_first_season, playing, store_records,
+}
 
 with test_tabs
 
@@ -54,18 +56,14 @@ const eventful_game = [7, 15, 1, 12, 1, 12, 12, 4, 5, 4, 12, 5, 4, 3, 2]
 test "in any window, no words or buttons lie over the game or each other" {
   set_time_limit(300s)
   tab = playing(frame_rate: 10, address: "/?lake=3")
-  var round = Round(3, :lively)
 
   // The first advice is the longest, and the second season has the longest name.
-  for turn, place in eventful_game {
-    if turn == 0 { expect_clear(tab, [".figures", ".tools", ".advice"]) }
-    if turn == 5 {
-      expect_clear(tab, [".figures", ".tools", ".advice", ".news p"])
-    }
+  expect_clear(tab, [".figures", ".tools", ".advice"])
+  var round = Round(3, :lively)
+  lay_all(tab, edit round, eventful_game[..5])
+  expect_clear(tab, [".figures", ".tools", ".advice", ".news p"])
 
-    lay_at(tab, edit round, place)
-  }
-
+  lay_all(tab, edit round, eventful_game[5..])
   wait(300ms)
   expect tab.count(css(".news p")) == 5
   expect tab.has_text(css(".news"), "That mat floats off, and the edge rots away")
@@ -87,16 +85,14 @@ test "in any window, three or four long lines of news stay above the sliding mat
 
 test "in any window, the advice to cover and to widen stays under the ruler" {
   set_time_limit(120s)
-  tab = open_tab("/")
-  continue_as(
-    tab,
+  tab = continuing(
     each(
       players.full_village + [18],
       [1, 14, 12, 16, 15, 0, 17, 12, 2, 3],
       [15, 2, 10, 15, 9, 15, 2, 5, 5, 5, 20, 9, 8, 16, 9, 15, 17, 7],
-    ),
+    )
   )
-  expect tab.has_text(css(".advice"), "Cover the 2 red seams, and widen")
+  expect advice(tab).contains("Cover the 2 red seams, and widen")
   expect_clear(tab, [".advice"])
 }
 
@@ -141,9 +137,8 @@ test "in any window, the longest advice for seams that can't all be covered stay
       "You can't cover every red seam, so save the most ground that you can.",
     ),
   )
-  tab = open_tab("/")
-  continue_as(tab, places, lake: lake)
-  expect tab.texts(css(".advice")) == [advised]
+  tab = continuing(places, lake: lake)
+  expect advice(tab) == advised
   expect_clear(tab, [".advice"])
 }
 
@@ -165,13 +160,10 @@ const all_at_risk = [0, 14, 0, 15, 0, 4, 0, 0, 19, 19]
 
 test "on an upright phone, an island that's all at risk is told so once" {
   (width, height) = each((390, 664), (320, 454))
-  tab = open_tab("/")
-  tab.resize(width, height)
-  continue_as(tab, all_at_risk)
+  tab = continuing(all_at_risk, width: width, height: height)
   wait(200ms)
   expect tab.name_of(css("canvas")).starts_with("An island on columns 11 to 14,")
-  expect tab.texts(css(".advice"))
-    == ["The last mat on the stake is rotting. Cover the stake, or lose everything!"]
+  expect advice(tab) == "The last mat on the stake is rotting. Cover the stake, or lose everything!"
   layout = Layout(F64(width), F64(height))
   expect_one_warning(tab, layout, layout.x(12.0))
 }
@@ -185,9 +177,7 @@ test "in any window, each stretch of ground at risk has its words, whole and cle
     ([0, 8, 9, 2, 16, 19, 19, 5, 1, 11, 13].list(), [0.5].list()),
     ([14, 19, 12, 0, 2, 8, 2, 13, 3, 14, 19, 12].list(), [24.5].list()),
   )
-  tab = open_tab("/")
-  tab.set_frame_rate(10)
-  continue_as(tab, places)
+  tab = continuing(places)
   expect_clear(tab, [".advice"])
   for (width, height) in windows {
     tab.resize(width, height)
@@ -202,11 +192,11 @@ test "in any window, each stretch of ground at risk has its words, whole and cle
 test "in any window, the whole title shows, with a record, an invitation and a kept game" {
   set_time_limit(120s)
   tab = open_tab("/?lake=9999&pace=lively")
-  tab.store(:local, "fresh-reeds-records", `{"gentle":0,"lively":12}`)
+  store_records(tab, lively: 12)
   expect tab.count(css(".choices p")) == 2
   expect_clear(tab, ["h1", "hgroup p", ".choices > *", ".tools"], has_field: false)
 
-  tab.store(:unsent, "fresh-reeds-game", `{"id":1,"lake":9999,"pace":"gentle","places":[10,8]}`)
+  tab.store(:unsent, game_key, `{"id":1,"lake":9999,"pace":"gentle","places":[10,8]}`)
   expect_clear(
     tab,
     ["h1", "hgroup p", ".kept button", ".kept p", ".choices > :not(.kept)", ".tools"],

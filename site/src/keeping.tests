@@ -1,13 +1,13 @@
 import test_tabs { BrowserTab, css, open_tab, wait }
 import ./rules/game { Game }
-import ./rules/players
+import ./rules/players { nearly_lost }
 import ./rules/round { Round }
-import ./visits { continue_as, figures, lay_all, lay_at, lose, lose_and_wait, mats_laid, playing }
+import ./visits {
+  at_title, begin_with, continuing, figures, lay_at, lose, lose_and_wait, mats_laid, playing,
+  store_records,
+}
 
 with test_tabs
-
-// On lake 1 these finish one season, and one more mat at the lake's edge loses the game.
-const nearly_lost = [0, 19, 0, 19, 0, 19, 0]
 
 fn offered(tab: BrowserTab) -> List<Text> { tab.texts(css(".kept p")) }
 
@@ -18,7 +18,7 @@ fn give_up(tab: BrowserTab) {
 
 fn after_a_gentle_season() -> BrowserTab {
   tab = playing(frame_rate: 10, pace: :gentle)
-  lay_all(tab, Round(1, :gentle), [14, 6, 10, 10, 6])
+  begin_with(tab, [14, 6, 10, 10, 6], pace: :gentle)
   tab
 }
 
@@ -89,7 +89,7 @@ test "a continued game has its own lake and pace, and Play again keeps that pace
 
 test "a reload while a section is drifting doesn't take back the mat" {
   tab = playing(frame_rate: 10)
-  lay_all(tab, Round(1, :lively), [16])
+  begin_with(tab, [16])
   wait(500ms)
   tab.reload()
   tab.click("Continue")
@@ -101,8 +101,8 @@ test "the ending of a continued game has every turn and its record, and then non
   set_time_limit(120s)
   (theirs, verdict) = each((1, "That's a new record!"), (2, "Your best at this pace is 2 seasons."))
   tab = playing(frame_rate: 10)
-  lay_all(tab, Round(1, :lively), nearly_lost)
-  tab.store(:local, "fresh-reeds-records", "\{\"gentle\":0,\"lively\":{theirs}}")
+  begin_with(tab, nearly_lost)
+  store_records(tab, lively: theirs)
   tab.reload()
   tab.click("Continue")
   tab.press("space")
@@ -117,8 +117,8 @@ test "the ending of a continued game has every turn and its record, and then non
 test "a continued game that only equaled the record isn't a new one" {
   set_time_limit(120s)
   tab = playing(frame_rate: 10)
-  tab.store(:local, "fresh-reeds-records", `{"gentle":0,"lively":1}`)
-  lay_all(tab, Round(1, :lively), nearly_lost)
+  store_records(tab, lively: 1)
+  begin_with(tab, nearly_lost)
   tab.reload()
   tab.click("Continue")
   tab.press("space")
@@ -127,8 +127,7 @@ test "a continued game that only equaled the record isn't a new one" {
 }
 
 test "a reload doesn't take back the mat that lost the game" {
-  tab = open_tab("/")
-  continue_as(tab, nearly_lost)
+  tab = continuing(nearly_lost)
   tab.press("space")
   tab.reload()
   expect tab.is_visible("Start") and not tab.is_visible("Continue")
@@ -188,9 +187,7 @@ fn lay_one(tab: BrowserTab) {
 
 test "of two games in two tabs, the one that last had a mat is kept" {
   set_time_limit(120s)
-  title = open_tab("/")
-  title.resize(520, 320)
-  title.set_frame_rate(2)
+  title = at_title(frame_rate: 2, address: "/")
   first = playing(frame_rate: 10)
   second = playing(frame_rate: 10, address: "/?lake=42")
   lay_one(first)
@@ -215,9 +212,7 @@ test "giving up a game leaves another tab's, even one that's been played alike" 
 }
 
 test "a game that's lost in one tab was the last to have a mat, so none is kept" {
-  losing = open_tab("/")
-  losing.resize(520, 320)
-  continue_as(losing, nearly_lost)
+  losing = continuing(nearly_lost)
   losing.press("escape")
   other = playing(address: "/?lake=42")
   other.press("space")
@@ -251,10 +246,7 @@ test "a game of over 200 mats goes on, and its ending pictures them all" {
     _ = game.play(places[places.size - 1])
   }
 
-  tab = open_tab("/")
-  tab.resize(520, 320)
-  tab.set_frame_rate(10)
-  continue_as(tab, places[..places.size - 1])
+  tab = continuing(places[..places.size - 1])
   expect figures(tab)[1] == "50"
   lose(tab)
   expect tab.is_visible("You laid 253 mats on lake 1.") and tab.count(css("figure g")) == 253

@@ -1,24 +1,24 @@
 import test_tabs { BrowserTab, css, open_tab, wait }
+import ./rules/players { nearly_lost }
 import ./rules/round { Round }
-import ./visits { lay_at, lose, lose_and_wait, play_first_season, playing }
+import ./visits {
+  at_title, begin_with, lay_all, lose, lose_and_wait, play_first_season, playing, records_key,
+  store_records,
+}
 
 with test_tabs
 
-fn saved(tab: BrowserTab) -> Text? { tab.stored(:local, "fresh-reeds-records") }
+fn saved(tab: BrowserTab) -> Text? { tab.stored(:local, records_key) }
 
 fn best_shown(tab: BrowserTab) -> List<Text> { tab.texts(css(".best")) }
 
 test "a gentle game beats the gentle record, and leaves a higher lively one alone" {
   set_time_limit(120s)
-  tab = open_tab("/?lake=1")
-  tab.resize(520, 320)
-  tab.set_frame_rate(10)
-  tab.store(:local, "fresh-reeds-records", `{"gentle":0,"lively":9}`)
+  tab = at_title()
+  store_records(tab, lively: 9)
   tab.click("Gentle")
   tab.click("Start")
-  var round = Round(1, :gentle)
-  for place in [14, 6, 10, 10, 6] { lay_at(tab, edit round, place) }
-
+  begin_with(tab, [14, 6, 10, 10, 6], pace: :gentle)
   expect saved(tab) == `{"gentle":1,"lively":9}`
   lose_and_wait(tab)
   expect best_shown(tab) == ["That's a new record!"]
@@ -35,16 +35,16 @@ test "records that another tab sets in mid-game aren't overwritten" {
     (`{"gentle":0,"lively":5}`, `{"gentle":0,"lively":5}`),
   )
   tab = playing()
-  tab.store(:local, "fresh-reeds-records", theirs)
+  tab.store(:local, records_key, theirs)
   play_first_season(tab)
   expect saved(tab) == kept
 }
 
 test "records that can't be read count as none" {
   tab = open_tab("/")
-  tab.store(:local, "fresh-reeds-records", `{"gentle":0,"lively":2}`)
+  store_records(tab, lively: 2)
   expect best_shown(tab) == ["Your best at this pace is 2 seasons."]
-  tab.store(:local, "fresh-reeds-records", each("reeds", `{"lively":-1}`))
+  tab.store(:local, records_key, each("reeds", `{"lively":-1}`))
   tab.reload()
   expect best_shown(tab).is_empty() and tab.is_visible("Start")
 }
@@ -57,16 +57,11 @@ test "the game goes on when its record can't be saved" {
   expect saved(tab) is none and tab.texts(css("#kept dd")) == ["1"]
 }
 
-// On lake 1 these finish the first season with the fifth mat, and lose the game with the last.
-const one_season = [0, 19, 0, 19, 0, 19, 0, 19]
-
 test "a game that's worse than another tab's isn't called a new record" {
   set_time_limit(120s)
   tab = playing(frame_rate: 10)
-  tab.store(:local, "fresh-reeds-records", `{"gentle":0,"lively":9}`)
-  var round = Round(1, :lively)
-  for place in one_season { lay_at(tab, edit round, place) }
-
+  store_records(tab, lively: 9)
+  begin_with(tab, nearly_lost + [19])
   wait(2s)
   expect tab.is_visible("1 season afloat")
   expect best_shown(tab) == ["Your best at this pace is 9 seasons."]
@@ -78,15 +73,11 @@ test "a record is announced just if this game was the first to reach the best sc
   // The other tab saves a lower, an equal or a higher score, before or after this one's fifth mat.
   (theirs, mats_before_theirs) = each((0, 4), (1, 4), (2, 4), (1, 5), (2, 5))
   tab = playing(frame_rate: 10)
+  places = nearly_lost + [19]
   var round = Round(1, :lively)
-  for laid, place in one_season {
-    if laid == mats_before_theirs {
-      tab.store(:local, "fresh-reeds-records", "\{\"gentle\":0,\"lively\":{theirs}}")
-    }
-
-    lay_at(tab, edit round, place)
-  }
-
+  lay_all(tab, edit round, places[..mats_before_theirs])
+  store_records(tab, lively: theirs)
+  lay_all(tab, edit round, places[mats_before_theirs..])
   wait(2s)
   is_first = theirs < 1 or (theirs == 1 and mats_before_theirs == 5)
   expect tab.is_visible("That's a new record!") == is_first

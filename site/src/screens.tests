@@ -1,6 +1,6 @@
 import test_tabs { BrowserTab, css, open_tab, wait }
 import ./rules/slide { Pace }
-import ./visits { lose, lose_and_wait, play_first_season, playing }
+import ./visits { at_title, lose, lose_and_wait, play_first_season, playing, store_records }
 
 with test_tabs
 
@@ -38,7 +38,7 @@ test "beating the record is announced, and the friend's link has the score and t
 test "a worse game leaves the record alone" {
   set_time_limit(120s)
   tab = open_tab("/?lake=1")
-  tab.store(:local, "fresh-reeds-records", `{"gentle":9,"lively":4}`)
+  store_records(tab, gentle: 9, lively: 4)
   tab.click("Start")
   lose(tab)
   expect tab.texts(css(".best")) == ["Your best at this pace is 4 seasons."]
@@ -47,7 +47,7 @@ test "a worse game leaves the record alone" {
 test "a game that only equals the record isn't a new one" {
   set_time_limit(120s)
   tab = playing()
-  tab.store(:local, "fresh-reeds-records", `{"gentle":0,"lively":1}`)
+  store_records(tab, lively: 1)
   lose(tab)
   expect tab.is_visible("1 season afloat") and not tab.is_visible("That's a new record!")
 }
@@ -109,8 +109,7 @@ test "a link with no pace, or an unknown one, invites to the lake alone" {
 
 test "the friend can change the pace, and Play again stays on the linked lake" {
   set_time_limit(120s)
-  tab = open_tab("/?lake=42&pace=gentle")
-  tab.resize(520, 320)
+  tab = at_title(address: "/?lake=42&pace=gentle")
   tab.click("Lively")
   tab.click("Start")
   lose_and_wait(tab)

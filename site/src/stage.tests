@@ -1,11 +1,11 @@
 // These read the canvas back. In a window of this size a column is 40 pixels wide, the first one
 // starts at 20, a layer is about 21 high, and the waterline is at 342.
-import test_tabs { BrowserTab, TestColor, css, open_tab, wait }
+import test_tabs { BrowserTab, TestColor, css, wait }
 import ./picture/layout { Layout }
 import ./rules/mat { Mat }
 import ./rules/round { Round }
 import ./rules/warnings
-import ./visits { continue_as, lay_at, playing, wait_until }
+import ./visits { continuing, lay_at, playing, wait_until }
 
 with test_tabs
 
@@ -271,10 +271,7 @@ test "through changes of season and into a second year, the page warns just as t
 
 // On lake 1 these leave 11 mats on the stake, and a cliff under the first house.
 fn showing_tall_stack(width: Int, height: Int) -> BrowserTab {
-  tab = open_tab("/")
-  tab.resize(width, height)
-  tab.set_frame_rate(10)
-  continue_as(tab, [10, 8, 10, 10, 9, 10, 10, 10, 10, 10, 10])
+  tab = continuing([10, 8, 10, 10, 9, 10, 10, 10, 10, 10, 10], width: width, height: height)
   wait(300ms)
   tab
 }

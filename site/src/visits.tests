@@ -1,12 +1,32 @@
 // Steps that the page tests share.
-import test_tabs { BrowserTab, css, open_tab, wait }
+import test_tabs { BrowserTab, css, open_blank_tab, wait }
 import ./rules/game { Lake }
 import ./rules/round { Round }
 import ./rules/slide { Pace }
 
+// People's browsers have their saves under these keys, so they aren't taken from the page's code.
+pub const game_key = "fresh-reeds-game"
+pub const records_key = "fresh-reeds-records"
+
+// A small window and few frames keep the tests quick, since there's no GPU to paint with.
+pub fn at_title(
+  width: Int = 520,
+  height: Int = 320,
+  frame_rate: Int = 10,
+  address: Str = "/?lake=1",
+  browser: Str = "tab",
+  has_touch: Bool = false,
+) -> BrowserTab {
+  tab = open_blank_tab(browser: browser)
+  if has_touch { tab.add_touch_screen() }
+  tab.resize(width, height)
+  tab.visit(address)
+  tab.set_frame_rate(frame_rate)
+  tab
+}
+
 // Lake 1 deals mats that are 8, 6, 7, 6 and 7 columns wide. In the first year's calm seasons they
 // slide at 7 columns a second, from the left on the first turn and then from each side in turn.
-// A small window and few frames keep the tests quick, since there's no GPU to paint with.
 pub fn playing(
   width: Int = 520,
   height: Int = 320,
@@ -15,33 +35,45 @@ pub fn playing(
   pace: Pace = :lively,
   browser: Str = "tab",
 ) -> BrowserTab {
-  tab = open_tab(address, browser: browser)
-  tab.resize(width, height)
-  tab.set_frame_rate(frame_rate)
+  tab = at_title(width, height, frame_rate, address, browser)
   if pace != :lively { tab.click(pace.title) }
   tab.click("Start")
   tab
 }
 
-// Puts the page straight into a game at the lively pace, by way of what the browser keeps.
-pub fn continue_as(tab: BrowserTab, places: [Int], lake: Int = 1) {
+// Opens the page straight into a game at the lively pace, by way of what the browser keeps.
+pub fn continuing(
+  places: [Int],
+  lake: Int = 1,
+  width: Int = 520,
+  height: Int = 320,
+  has_touch: Bool = false,
+) -> BrowserTab {
+  tab = at_title(width, height, address: "/", has_touch: has_touch)
   listed = places.map(place => "{place}").join(",")
   saved = "\{\"id\":1,\"lake\":{lake},\"pace\":\"lively\",\"places\":[{listed}]}"
-  tab.store(:unsent, "fresh-reeds-game", saved)
+  tab.store(:unsent, game_key, saved)
   tab.click("Continue")
+  tab
 }
 
 // Goes on from a kept game, by laying the last of these mats.
 pub fn just_after(places: [Int], lake: Lake = 1) -> BrowserTab {
-  tab = open_tab("/")
-  tab.resize(520, 320)
-  tab.set_frame_rate(10)
   earlier = places[..places.size - 1]
-  continue_as(tab, earlier, lake: lake)
-  round = Round.replay(lake, :lively, earlier) else panic("not a real game")
-  lay_all(tab, round, places[earlier.size..])
+  tab = continuing(earlier, lake: lake)
+  var round = Round.replay(lake, :lively, earlier) else panic("not a real game")
+  lay_all(tab, edit round, places[earlier.size..])
   tab
 }
+
+// The page hears this as another tab's save.
+pub fn store_records(tab: BrowserTab, gentle: Int = 0, lively: Int = 0) {
+  tab.store(:local, records_key, "\{\"gentle\":{gentle},\"lively\":{lively}}")
+}
+
+pub fn news(tab: BrowserTab) -> List<Text> { tab.texts(css(".news p")) }
+
+pub fn advice(tab: BrowserTab) -> Text { tab.texts(css(".advice")).join("") }
 
 pub fn figures(tab: BrowserTab) -> List<Text> { tab.texts(css(".figures dd")) }
 
@@ -80,9 +112,14 @@ pub fn lay_at(tab: BrowserTab, edit round: Round, place: Int) {
   _ = round.press()
 }
 
-pub fn lay_all(tab: BrowserTab, take round: Round, places: [Int]) {
-  var played = round
-  for place in places { lay_at(tab, edit played, place) }
+pub fn lay_all(tab: BrowserTab, edit round: Round, places: [Int]) {
+  for place in places { lay_at(tab, edit round, place) }
+}
+
+// Lays the first mats of a game that has just been started on lake 1.
+pub fn begin_with(tab: BrowserTab, places: [Int], pace: Pace = :lively) {
+  var round = Round(1, pace)
+  lay_all(tab, edit round, places)
 }
 
 pub fn wait_until(edit round: Round, is_ready: fn(Round) -> Bool) {

@@ -4,13 +4,11 @@ import ./picture/households { Board }
 import ./picture/layout { Layout }
 import ./rules/players { full_village, wide_island }
 import ./rules/round { Round }
-import ./visits { figures, just_after, lay_all, playing }
+import ./visits {
+  advice, begin_with, figures, game_key, just_after, lay_at, news, playing, store_records,
+}
 
 with test_tabs
-
-fn news(tab: BrowserTab) -> List<Text> { tab.texts(css(".news p")) }
-
-fn advice(tab: BrowserTab) -> Text { tab.texts(css(".advice")).join("") }
 
 fn has_houses(tab: BrowserTab, count: Int) -> Bool {
   tab.name_of(css("canvas")).contains("with {count} house")
@@ -50,7 +48,7 @@ fn number_on(tab: BrowserTab, board: Board) -> Int {
 test "two families take to the boats, and time alone doesn't use up their wait" {
   set_time_limit(300s)
   tab = playing(frame_rate: 10)
-  lay_all(tab, Round(1, :lively), [15, 15])
+  begin_with(tab, [15, 15])
   expect news(tab) == ["A section drifts away.", "No room: 2 families take to the boats."]
   expect figures(tab)[2..4] == ["5 need 12", "0 of 3"]
   expect advice(tab) == "Widen by 4 columns within 3 mats to house 2 families."
@@ -89,15 +87,16 @@ test "the boats end up the same, with or without a reload straight after each ma
   tab = playing(frame_rate: 10)
   if reloads {
     for laid, place in places {
-      lay_all(tab, replayed(places[..laid]), [place])
+      var round = replayed(places[..laid])
+      lay_at(tab, edit round, place)
       tab.reload()
       tab.click("Continue")
     }
   } else {
-    lay_all(tab, Round(1, :lively), places)
+    begin_with(tab, places)
   }
 
-  expect (tab.stored(:unsent, "fresh-reeds-game") else "").contains("[0,19,18,17,10]")
+  expect (tab.stored(:unsent, game_key) else "").contains("[0,19,18,17,10]")
   expect figures(tab)[2..4] == ["7 need 9", "1 of 3"]
   expect has_houses(tab, 2) and numbers(tab, places) == [3]
 }
@@ -170,7 +169,8 @@ test "the advice offers to house one of two families, before and after a reload,
   tab.click("Continue")
   expect advice(tab) == "Widen by 3 columns with this mat to house 1 of 2 families."
   expect figures(tab)[2] == "6 need 15"
-  lay_all(tab, replayed(places + [2]), [4])
+  var round = replayed(places + [2])
+  lay_at(tab, edit round, 4)
   expect news(tab) == ["1 family comes ashore!", "1 family rows away for good."]
 }
 
@@ -207,10 +207,10 @@ test "a family that it's too late for still waits through its last mat" {
 
 test "a game and a record that were kept before families could wait are still there" {
   tab = open_tab("/")
-  tab.store(:local, "fresh-reeds-records", `{"gentle":0,"lively":4}`)
+  store_records(tab, lively: 4)
   tab.store(
     :unsent,
-    "fresh-reeds-game",
+    game_key,
     `{"id":7,"lake":1,"pace":"lively","places":[0,0,14],"record_set":null}`,
   )
   tab.reload()

@@ -2,18 +2,18 @@
 import test_tabs { css, wait }
 import ./rules/players
 import ./rules/round { Round }
-import ./visits { figures, lay_at, playing }
+import ./visits { figures, lay_at, news, playing }
 
 with test_tabs
 
 test "a year of good play goes through every season, and houses two more families" {
   set_time_limit(300s)
   tab = playing(frame_rate: 10)
-  var round = Round(1, :lively), calendar = List<Text>(), news = List<Text>()
+  var round = Round(1, :lively), calendar = List<Text>(), told = List<Text>()
   for _ in 0..4 {
     for _ in 0..5 {
       lay_at(tab, edit round, players.best_place(round.game))
-      news.append(tab.texts(css(".news p")))
+      told.append(news(tab))
       expect figures(tab)[2].starts_with("{round.game.island.ground.width()} need")
     }
 
@@ -28,5 +28,5 @@ test "a year of good play goes through every season, and houses two more familie
     "Year 2, Harvest, 4 kept, 0 of 3 lost",
   ]
   expect figures(tab)[2].ends_with("need 18")
-  expect news.count(line => line == "A new family moves in!") == 2
+  expect told.count(line => line == "A new family moves in!") == 2
 }

@@ -4,6 +4,9 @@ import ./game { Game, Lake }
 import ./mat { columns }
 import ./round { Round }
 
+// On lake 1 these finish one season, and one more mat at the lake's right edge loses the game.
+pub const nearly_lost: List<Int> = [0, 19, 0, 19, 0, 19, 0]
+
 // On lake 1 these leave 8 houses. Mats at 18 and 15 then put 7 of the families in boats.
 pub const full_village: List<Int> = [
   8, 8, 2, 6, 1, 14, 17, 21, 10, 16, 18, 1, 6, 0, 13, 17, 9, 14, 4, 1, 0, 4, 17, 9, 8, 12, 15, 19,
