@@ -12,6 +12,41 @@ fn saved(tab: BrowserTab) -> Text? { tab.stored(:local, records_key) }
 
 fn best_shown(tab: BrowserTab) -> List<Text> { tab.texts(css(".best")) }
 
+test "a record is kept for its own pace, even if the page is closed in mid-game" {
+  set_time_limit(120s)
+  tab = playing()
+  play_first_season(tab)
+  tab.reload()
+  expect best_shown(tab) == ["Your best at this pace is 1 season."]
+  tab.click("Gentle")
+  expect best_shown(tab).is_empty()
+}
+
+test "beating the record is announced" {
+  set_time_limit(120s)
+  tab = playing()
+  play_first_season(tab)
+  lose_and_wait(tab)
+  expect best_shown(tab) == ["That's a new record!"]
+}
+
+test "a worse game leaves the record alone" {
+  set_time_limit(120s)
+  tab = open_tab("/?lake=1")
+  store_records(tab, gentle: 9, lively: 4)
+  tab.click("Start")
+  lose(tab)
+  expect best_shown(tab) == ["Your best at this pace is 4 seasons."]
+}
+
+test "a game that only equals the record isn't a new one" {
+  set_time_limit(120s)
+  tab = playing()
+  store_records(tab, lively: 1)
+  lose(tab)
+  expect tab.is_visible("1 season afloat") and not tab.is_visible("That's a new record!")
+}
+
 test "a gentle game beats the gentle record, and leaves a higher lively one alone" {
   set_time_limit(120s)
   tab = at_title()

@@ -1,20 +1,10 @@
 import test_tabs { BrowserTab, css, open_tab, wait }
 import ./rules/slide { Pace }
-import ./visits { at_title, lose, lose_and_wait, play_first_season, playing, store_records }
+import ./visits { at_title, lose, lose_and_wait, play_first_season, playing }
 
 with test_tabs
 
-test "a record is kept for its own pace, even if the page is closed in mid-game" {
-  set_time_limit(120s)
-  tab = playing()
-  play_first_season(tab)
-  tab.reload()
-  expect tab.texts(css(".best")) == ["Your best at this pace is 1 season."]
-  tab.click("Gentle")
-  expect tab.count(css(".best")) == 0
-}
-
-test "beating the record is announced, and the friend's link has the score and the lake" {
+test "the ending says how the game was lost, and the friend's link has the score and the lake" {
   set_time_limit(120s)
   tab = playing()
   play_first_season(tab)
@@ -24,7 +14,6 @@ test "beating the record is announced, and the friend's link has the score and t
   expect tab.is_visible("The island slipped its stake.")
   expect tab.is_visible("You laid 16 mats on lake 1.")
   expect tab.texts(css(".summary h2")) == ["3 seasons afloat"]
-  expect tab.texts(css(".best")) == ["That's a new record!"]
 
   tab.click("Challenge a friend")
   message = tab.copied() else ""
@@ -33,23 +22,6 @@ test "beating the record is announced, and the friend's link has the score and t
   )
   expect message.ends_with("/?lake=1&pace=lively")
   expect tab.is_visible("Copied. The link deals the same mats.")
-}
-
-test "a worse game leaves the record alone" {
-  set_time_limit(120s)
-  tab = open_tab("/?lake=1")
-  store_records(tab, gentle: 9, lively: 4)
-  tab.click("Start")
-  lose(tab)
-  expect tab.texts(css(".best")) == ["Your best at this pace is 4 seasons."]
-}
-
-test "a game that only equals the record isn't a new one" {
-  set_time_limit(120s)
-  tab = playing()
-  store_records(tab, lively: 1)
-  lose(tab)
-  expect tab.is_visible("1 season afloat") and not tab.is_visible("That's a new record!")
 }
 
 fn thread(tab: BrowserTab, turn: Int, kind: Str) -> List<Text?> {
