@@ -1,5 +1,4 @@
 import test_tabs { BrowserTab, css, open_tab, wait }
-import ./rules/game { Game }
 import ./rules/players { nearly_lost }
 import ./rules/round { Round }
 import ./visits {
@@ -240,12 +239,7 @@ test "a title that has slept through later mats doesn't take them back" {
 
 test "a game of over 200 mats goes on, and its ending pictures them all" {
   set_time_limit(120s)
-  var game = Game(1), places = List<Int>()
-  while not game.is_over() {
-    places.push(players.best_place(game))
-    _ = game.play(places[places.size - 1])
-  }
-
+  places = players.turns_of(1, game => players.best_place(game)).map(turn => turn.place())
   tab = continuing(places[..places.size - 1])
   expect figures(tab)[1] == "50"
   lose(tab)

@@ -1,14 +1,9 @@
 import ./rules/game { Lake }
-import ./rules/mat { columns }
+import ./rules/players { Turn }
 
-fn last_tune(lefts: [Int]) -> List<Int> {
-  var game = Game(1), notes = List<Int>()
-  for left in lefts {
-    outcome = game.play(left)
-    notes = tune(outcome, game)
-  }
-
-  notes
+fn last_tune(places: [Int]) -> List<Int> {
+  turn = players.last_turn(places)
+  tune(turn.outcome, turn.after)
 }
 
 test "each mend in a run is higher, a loss falls, and a quiet turn has no tune" {
@@ -29,19 +24,15 @@ test "coming ashore has a rising tune, unless the turn has bad news too" {
 
 test "in any game, the tune falls just when ground, a mat or a family is lost, or a wait begins" (
   lake: Lake,
-  places: List<u8>,
+  bytes: List<u8>,
 ) {
-  var game = Game(lake)
-  for place in places {
-    if game.is_over() { return }
-    before = copy game
-    outcome = game.play(Int(place) % (columns - game.mat_width() + 1))
-    is_loss = not game.island.ground.contains(before.island.ground)
-      or not game.island.mats.has(outcome.change.laid)
-      or game.families_lost > before.families_lost
-      or game.boats.any(boat => not before.boats.has(boat))
+  for Turn { before, outcome, after } in players.random_turns(lake, bytes) {
+    is_loss = not after.island.ground.contains(before.island.ground)
+      or not after.island.mats.has(outcome.change.laid)
+      or after.families_lost > before.families_lost
+      or after.boats.any(boat => not before.boats.has(boat))
 
-    notes = tune(outcome, game)
+    notes = tune(outcome, after)
     expect (notes.size > 1 and notes[0] > notes[notes.size - 1]) == is_loss
     if not is_loss and not outcome.ashore.is_empty() { expect notes[0] < notes[notes.size - 1] }
   }

@@ -1,6 +1,7 @@
 // Steps that the page tests share.
 import test_tabs { BrowserTab, css, open_blank_tab, wait }
 import ./rules/game { Lake }
+import ./rules/players { replayed }
 import ./rules/round { Round }
 import ./rules/slide { Pace }
 
@@ -61,8 +62,8 @@ pub fn continuing(
 pub fn just_after(places: [Int], lake: Lake = 1) -> BrowserTab {
   earlier = places[..places.size - 1]
   tab = continuing(earlier, lake: lake)
-  var round = Round.replay(lake, :lively, earlier) else panic("not a real game")
-  lay_all(tab, edit round, places[earlier.size..])
+  var round = replayed(earlier, lake: lake)
+  lay_at(tab, edit round, places[earlier.size])
   tab
 }
 

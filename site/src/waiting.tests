@@ -2,8 +2,7 @@
 import test_tabs { BrowserTab, TestColor, css, open_tab, wait }
 import ./picture/households { Board }
 import ./picture/layout { Layout }
-import ./rules/players { full_village, wide_island }
-import ./rules/round { Round }
+import ./rules/players { full_village, replayed, wide_island }
 import ./visits {
   advice, begin_with, figures, game_key, just_after, lay_at, news, playing, store_records,
 }
@@ -12,10 +11,6 @@ with test_tabs
 
 fn has_houses(tab: BrowserTab, count: Int) -> Bool {
   tab.name_of(css("canvas")).contains("with {count} house")
-}
-
-fn replayed(places: [Int]) -> Round {
-  Round.replay(1, :lively, places) else panic("not a real game")
 }
 
 // The numbers that are painted on the boats, from left to right, once these mats have settled.

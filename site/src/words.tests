@@ -1,16 +1,10 @@
 import ./rules/game { Lake }
-import ./rules/players
-import ./rules/round { Round }
+import ./rules/players { Turn, replayed }
 
 // The news of the last of these turns, and the advice for the next.
-fn said_after(lefts: [Int]) -> (List<Text>, Text) {
-  var game = Game(1), told = List<Text>()
-  for left in lefts {
-    outcome = game.play(left)
-    told = news(outcome, game).map(remark => remark.text)
-  }
-
-  (told, advice(game).text)
+fn said_after(places: [Int]) -> (List<Text>, Text) {
+  Turn { outcome, after, .. } = players.last_turn(places)
+  (news(outcome, after).map(remark => remark.text), advice(after).text)
 }
 
 test "a mend, a quiet turn and a miss are each told as they were" {
@@ -126,8 +120,8 @@ test "a last mat that can't both cover the seams and house the family is told to
   expect said_after([12, 0, 13, 18, 16, 5, 11, 20, 4, 11, 3, 14, 15, 11, 4, 14, 17]).1 == advised
 
   // Only 0 covers both seams.
-  expect Round.replay(1, :lively, places + [0])?.game.is_over() == true
-  expect Round.replay(1, :lively, places + [11])?.game.is_over() == false
+  expect replayed(places + [0]).game.is_over()
+  expect not replayed(places + [11]).game.is_over()
   expect said_after(places + [11]).0
     == ["The edge rots away: 2 columns lost.", "1 family comes ashore!"]
 }
@@ -153,7 +147,7 @@ test "seams that no place covers are left for the ground that can be saved" {
 
   // The seams after columns 1, 2 and 12 are red. A mat at 0 covers two of them, and one at 7 just
   // one.
-  widths = [0, 7].map(left => Round.replay(1, :lively, places + [left])?.game.island.ground.width())
+  widths = [0, 7].map(left => replayed(places + [left]).game.island.ground.width())
   expect widths == [13, 23]
 }
 
@@ -201,8 +195,8 @@ test "in any game, the advice for a last mat is what a slow model gives" (
   steady_turns: u8,
 ) {
   set_time_limit(120s)
-  var game = Game(lake)
-  while not game.is_over() {
+  for turn in players.tiring_turns(lake, steady_turns) {
+    game = turn.before
     waiting = game.boats.count(boat => game.turn - boat.since == 2)
     said = advice(game).text
     if waiting == 0 or said.contains("Cover the stake") {
@@ -228,8 +222,6 @@ test "in any game, the advice for a last mat is what a slow model gives" (
         expect said == "Widen {offered} You'll have to miss a red seam."
       }
     }
-
-    _ = game.play(players.next_place(game, steady_turns))
   }
 }
 
@@ -238,8 +230,8 @@ test "in any game, the advice asks for every red seam just when some place would
   steady_turns: u8,
 ) {
   set_time_limit(120s)
-  var game = Game(lake)
-  while not game.is_over() {
+  for turn in players.tiring_turns(lake, steady_turns) {
+    game = turn.before
     said = advice(game).text
     seams = warnings.parting_seams(game.island).size
     can_keep_all = prospects(game).any(it => it.1)
@@ -256,8 +248,6 @@ test "in any game, the advice asks for every red seam just when some place would
         expect said == "You can't cover every red seam, so save the most ground that you can."
       }
     }
-
-    _ = game.play(players.next_place(game, steady_turns))
   }
 }
 
@@ -312,11 +302,10 @@ test "a bare stake is warned of a turn ahead" {
 
 test "in any game, the description lists just the seams that a mat has to cross" (
   lake: Lake,
-  places: List<u8>,
+  bytes: List<u8>,
 ) {
-  var game = Game(lake)
-  for place in places {
-    if game.is_over() { return }
+  for turn in players.random_turns(lake, bytes) {
+    game = turn.before
     listed = description(game).cut_text("About to open after column ").1 else ""
     seams = listed.replace(".", "").split(',').list().filter_map(it => it.trim().to_int())
     advised = advice(game).text
@@ -329,28 +318,23 @@ test "in any game, the description lists just the seams that a mat has to cross"
       expect advised.starts_with("Cover {named}.") or advised.starts_with("Cover {named},")
     }
 
-    ground = game.island.ground
-    left = Int(place) % (columns - game.mat_width() + 1)
+    left = turn.place()
     is_covered = seams.all(seam => left < seam < left + game.mat_width())
-    _ = game.play(left)
-    expect game.island.ground.contains(ground) == is_covered
+    expect turn.after.island.ground.contains(game.island.ground) == is_covered
   }
 }
 
 test "in any game, the news begins with lost ground just when some is lost, and counts it right" (
   lake: Lake,
-  places: List<u8>,
+  bytes: List<u8>,
 ) {
-  var game = Game(lake)
-  for place in places {
-    if game.is_over() { return }
-    before = game.island.ground
-    outcome = game.play(Int(place) % (columns - game.mat_width() + 1))
+  for Turn { before, outcome, after } in players.random_turns(lake, bytes) {
+    (had, has) = (before.island.ground, after.island.ground)
     lost = List
-      .filled_by(columns, column => before.covers(column) and not game.island.ground.covers(column))
+      .filled_by(columns, column => had.covers(column) and not has.covers(column))
       .count(it => it)
 
-    headline = news(outcome, game).first() else Remark { text: "" }
+    headline = news(outcome, after).first() else Remark { text: "" }
     is_of_ground = headline.text.contains("drifts away") or headline.text.contains("rots away")
     expect (headline.tone == :bad and is_of_ground) == (lost > 0)
     if headline.text.contains("rots away") {

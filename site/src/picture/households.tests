@@ -1,15 +1,8 @@
 import ../rules/game { Lake }
-import ../rules/players
-
-fn after_laying(lefts: [Int]) -> Round {
-  var round = Round(1, :lively)
-  for left in lefts { players.press_at(edit round, left) }
-
-  round
-}
+import ../rules/players { just_laid }
 
 test "houses are carried from their old ground to their new" {
-  var round = after_laying([15])
+  var round = just_laid([15])
   expect poses(round).map(it => it.middle) == [7.5, 12.5, 17.5]
   round.advance(0.4)
   expect poses(round).map(it => it.raised > 0.0) == [false, true, true]
@@ -18,7 +11,7 @@ test "houses are carried from their old ground to their new" {
 }
 
 test "a house with no room waits in a boat, away from the island" {
-  var round = after_laying([15, 12])
+  var round = just_laid([15, 12])
   round.advance(2.2)
   [boat, first, second] = poses(round) else panic("not three families")
   expect (boat.family, boat.boat, boat.mats_left) == (0, 1.0, 3) and boat.middle < 8.5
@@ -27,14 +20,12 @@ test "a house with no room waits in a boat, away from the island" {
 
 test "in any game, those who leave sail outward if they can, and the rest end up on their own columns" (
   lake: Lake,
-  places: List<u8>,
+  bytes: List<u8>,
 ) {
   var round = Round(lake, :lively)
-  for place in places {
-    if round.game.is_over() { return }
-    before = copy round.game.houses
-    players.press_at(edit round, place)
-    staying = copy round.game.houses
+  for turn in players.random_turns(lake, bytes) {
+    (before, staying) = (turn.before.houses, turn.after.houses)
+    players.press_at(edit round, turn.place())
 
     round.advance(1.2)
     for house in before.filter(it => not staying.any(other => other.family == it.family)) {
@@ -65,7 +56,7 @@ fn pose_of(family: Int, round: Round) -> Pose {
 }
 
 test "a family rows to the shore, and its house is lifted onto the island" {
-  var round = after_laying([15, 15, 10])
+  var round = just_laid([15, 15, 10])
   berth = pose_of(0, round).middle
   round.advance(1.0)
   alongside = pose_of(0, round)
@@ -77,7 +68,7 @@ test "a family rows to the shore, and its house is lifted onto the island" {
 }
 
 test "a lost family rows into the distance, with no number" {
-  var round = after_laying([7, 18, 8, 8, 18, 15, 18, 15])
+  var round = just_laid([7, 18, 8, 8, 18, 15, 18, 15])
   start = pose_of(3, round)
   round.advance(1.2)
   far = pose_of(3, round)
@@ -89,13 +80,12 @@ test "a lost family rows into the distance, with no number" {
 
 test "in any game, no family jumps from one frame to the next, or vanishes before it has faded" (
   lake: Lake,
-  places: List<u8>,
+  bytes: List<u8>,
 ) {
   set_time_limit(120s)
   var round = Round(lake, :lively), last_frame = poses(round)
-  for place in places {
-    if round.game.is_over() { return }
-    players.press_at(edit round, place)
+  for turn in players.random_turns(lake, bytes) {
+    players.press_at(edit round, turn.place())
     for _ in 0..90 {
       frame = poses(round)
       for earlier in last_frame {

@@ -2,7 +2,7 @@ import ../rules/game { Lake }
 import ../rules/players
 
 // Lays the first mat after `wait` seconds, and then lets `watch` seconds go by.
-fn turn(wait: F64, watch: F64) -> Round {
+fn first_turn(wait: F64, watch: F64) -> Round {
   var round = Round(1, :lively)
   round.advance(wait)
   _ = round.press()
@@ -11,26 +11,26 @@ fn turn(wait: F64, watch: F64) -> Round {
 }
 
 test "a mat falls from where it was let go, onto whole columns" {
-  released = ribbons(turn(1.5, 0.0)).last() else panic("no mats")
+  released = ribbons(first_turn(1.5, 0.0)).last() else panic("no mats")
   expect (released.left, released.lift) == (10.5, 1.0)
-  landed = ribbons(turn(1.5, 0.2)).last() else panic("no mats")
+  landed = ribbons(first_turn(1.5, 0.2)).last() else panic("no mats")
   expect (landed.left, landed.right, landed.lift) == (11.0, 19.0, 0.0)
 }
 
 test "only the marked mat wastes away, and the next is marked once it has gone" {
-  rotting = ribbons(turn(1.5, 0.45))
+  rotting = ribbons(first_turn(1.5, 0.45))
   expect rotting.filter(it => it.bulk < 1.0).map(it => (it.left, it.is_marked)) == [(12.0, true)]
-  expect ribbons(turn(1.5, 0.7)).filter(it => it.is_marked).map(it => it.left) == [7.0]
+  expect ribbons(first_turn(1.5, 0.7)).filter(it => it.is_marked).map(it => it.left) == [7.0]
 }
 
 test "a loose section moves away from the stake, and the rest stays" {
-  lefts = ribbons(turn(0.0, 1.2)).map(it => it.left)
+  lefts = ribbons(first_turn(0.0, 1.2)).map(it => it.left)
   expect lefts.filter(left => left <= 15.0) == [12.0, 7.0, 10.0, 5.0, 6.0, 11.0, 10.0, 0.0]
   expect lefts.count(left => left > 16.0) == 3
 }
 
 test "a loose section on the left of the stake goes off to the left" {
-  var round = turn(2.0, 0.0)
+  var round = first_turn(2.0, 0.0)
   players.press_at(edit round, 12)
   round.advance(1.2)
 
@@ -41,15 +41,13 @@ test "a loose section on the left of the stake goes off to the left" {
 
 test "in any game, what stays lies still, what drifts moves outward, and what goes fades" (
   lake: Lake,
-  places: List<u8>,
+  bytes: List<u8>,
 ) {
   var round = Round(lake, :lively)
-  for place in places {
-    if round.game.is_over() { return }
-    before = copy round.game.island
-    players.press_at(edit round, place)
-    change = copy round.last?.outcome.change else panic("no turn was played")
-    mats = before.mats + [change.laid]
+  for turn in players.random_turns(lake, bytes) {
+    players.press_at(edit round, turn.place())
+    change = turn.outcome.change
+    mats = turn.before.island.mats + [change.laid]
 
     // The mat has landed by now, and a turn's last frame is the last that shows what has gone.
     round.advance(0.2)

@@ -1,5 +1,5 @@
 import random
-import ../rules/game { Game, Lake }
+import ../rules/game { Lake }
 import ../rules/players
 import ../rules/warnings
 import ./households
@@ -11,12 +11,11 @@ data Move { place: u8, strays: u8, glance: u8 }
 
 // Looks at one moment of each turn, and again once the turn has settled.
 fn watch(lake: Lake, moves: [Move], look: fn(Round)) {
+  bytes = moves.map(move => if move.strays % 5 == 4 { move.place } else { 9 + move.place % 3 })
   var round = Round(lake, :lively)
-  for move in moves {
-    if round.game.is_over() { return }
-    is_stray = move.strays % 5 == 4
-    players.press_at(edit round, if is_stray { Int(move.place) } else { 9 + Int(move.place % 3) })
-    round.advance(F64(move.glance % 170) / 100.0)
+  for index, turn in players.random_turns(lake, bytes) {
+    players.press_at(edit round, turn.place())
+    round.advance(F64(moves[index].glance % 170) / 100.0)
     look(round)
     round.advance(2.0)
     look(round)
@@ -129,11 +128,15 @@ test "in any game and window, each boat and its number are clear of everything e
   set_time_limit(120s)
   var round = Round(lake, :lively), hand = random.new(lake)
   while not round.game.is_over() {
-    is_steady = round.game.turn < steady_turns % 64 or hand.below(2) == 0
-    players.press_at(
-      edit round,
-      if is_steady { players.best_place(round.game) } else { hand.below(22) },
-    )
+    game = round.game
+    is_steady = game.turn < steady_turns % 64 or hand.below(2) == 0
+    left = if is_steady {
+      players.best_place(game)
+    } else {
+      players.place_from(hand.below(22), game)
+    }
+
+    players.press_at(edit round, left)
     round.advance(2.0)
     expect_boats_clear(round, Layout(F64(width), F64(height)))
     expect_boats_clear(round, Layout(320.0, 454.0))
@@ -142,16 +145,14 @@ test "in any game and window, each boat and its number are clear of everything e
 
 test "in any game and window, each warning of risk is inside the window and clear of the other" (
   lake: Lake,
-  places: List<u8>,
+  bytes: List<u8>,
   width: Width,
   height: Height,
 ) {
-  var game = Game(lake)
-  for place in places {
-    if game.is_over() { return }
+  for turn in players.random_turns(lake, bytes) {
     for layout in [Layout(F64(width), F64(height)), Layout(320.0, 454.0)] {
       var taken_up_to = 0.0
-      for stretch in warnings.stretches_at_risk(game.island) {
+      for stretch in warnings.stretches_at_risk(turn.before.island) {
         (x, y) = layout.risk_label(stretch)
         expect taken_up_to <= x - risk_label_width / 2.0 and y < layout.height
         expect x + risk_label_width / 2.0 <= layout.width
@@ -160,7 +161,5 @@ test "in any game and window, each warning of risk is inside the window and clea
         taken_up_to = x + risk_label_width / 2.0 + 8.0
       }
     }
-
-    _ = game.play(Int(place) % (26 - game.mat_width()))
   }
 }

@@ -1,11 +1,13 @@
 // Slow models of the families, which take nothing from the game but its width and who's displaced.
 import ./game { Game, Lake }
 import ./kept { Kept }
-import ./players { next_place }
+import ./players { Turn, tiring_turns }
 
 type Place = housed | waited(mats: Int) | lost
 
-// The ticket's four steps, where `places` has every family in the order that they came.
+// After a mat, those who no longer fit take to the boats, the longest waiting come ashore, those
+// who have waited 3 mats are lost, and then a new family may come. `places` has every family, in
+// the order that they came.
 fn model_turn(edit places: List<Place>, displaced: [Int], width: Int, mats_laid: Int) {
   is_due = mats_laid % 10 == 5 and places.count(it => it != :lost) < 8
   for edit place in places {
@@ -44,12 +46,12 @@ fn places_in(game: Game) -> List<Place> {
 
 test "in any game, each family is where the model has it" (lake: Lake, steady_turns: u8) {
   set_time_limit(120s)
-  var game = Game(lake), places = List.filled(3, Place.housed)
-  while not game.is_over() {
-    displaced = game.play(next_place(game, steady_turns)).displaced.map(house => house.family)
-    model_turn(edit places, displaced, game.island.ground.width(), game.turn)
-    expect places_in(game) == places
-    expect game.families_lost == places.count(it => it == :lost)
+  var places = List.filled(3, Place.housed)
+  for Turn { outcome, after, .. } in tiring_turns(lake, steady_turns) {
+    displaced = outcome.displaced.map(house => house.family)
+    model_turn(edit places, displaced, after.island.ground.width(), after.turn)
+    expect places_in(after) == places
+    expect after.families_lost == places.count(it => it == :lost)
   }
 }
 
@@ -58,10 +60,9 @@ test "any game that was still going before families could wait still opens" (
   steady_turns: u8,
 ) {
   set_time_limit(120s)
-  var game = Game(lake), places = List<Int>(), houses = 3, lost = 0
-  loop {
-    left = next_place(game, steady_turns)
-    _ = game.play(left)
+  var places = List<Int>(), houses = 3, lost = 0
+  for turn in tiring_turns(lake, steady_turns) {
+    game = turn.after
 
     // Then, whoever had no room was lost at once.
     asking = houses + (if game.turn % 10 == 5 and houses < 8 { 1 } else { 0 })
@@ -69,7 +70,7 @@ test "any game that was still going before families could wait still opens" (
     lost += asking - houses
     if lost >= 3 { break }
     expect game.families_lost <= lost
-    places.push(left)
+    places.push(turn.place())
   }
 
   record_set = if places.size >= 5 { some(Int(places.size / 5)) } else { none }

@@ -1,16 +1,4 @@
-import ./players
-
-type IllegalMove { left: Int }
-
-fn played(lefts: [Int]) -> Game {
-  var game = Game(1)
-  for left in lefts {
-    if game.is_over() or not (0 <= left <= columns - game.mat_width()) { fail IllegalMove { left } }
-    _ = game.play(left)
-  }
-
-  game
-}
+import ./players { Turn, replayed }
 
 test "a game opens with three houses, one marked mat and one seam to cover" {
   game = Game(1)
@@ -31,7 +19,7 @@ test "covering the seam is a mend, and stopping just short of it loses the far s
 }
 
 test "a fourth family settles when the first season ends" {
-  var game = played([14, 6, 10, 10])
+  var game = replayed([14, 6, 10, 10]).game
   expect game.houses.size == 3 and game.columns_needed() == 12
   expect game.play(6).arrival == :settled(3)
   expect game.houses.size == 4 and game.seasons_kept() == 1
@@ -43,35 +31,35 @@ fn waiting(game: Game) -> List<(Int, Int)> {
 }
 
 test "a new family that finds no room waits, and isn't lost" {
-  var game = played([15, 6, 6, 6])
+  var game = replayed([15, 6, 6, 6]).game
   expect game.play(6).arrival == :waiting(3)
   expect game.houses.size == 3 and waiting(game) == [(3, 3)] and game.families_lost == 0
 }
 
 test "of two that have waited as long, the first to have come lands first, and a last mat is in time" {
-  expect waiting(played([15, 15])) == [(0, 3), (1, 3)]
-  expect waiting(played([15, 15, 10])) == [(1, 2)]
-  expect waiting(played([15, 15, 10, 3])) == [(1, 1)]
-  game = played([15, 15, 10, 3, 4])
+  expect waiting(replayed([15, 15]).game) == [(0, 3), (1, 3)]
+  expect waiting(replayed([15, 15, 10]).game) == [(1, 2)]
+  expect waiting(replayed([15, 15, 10, 3]).game) == [(1, 1)]
+  game = replayed([15, 15, 10, 3, 4]).game
   expect (game.island.ground.width(), game.houses.size, game.families_lost) == (13, 4, 0)
   expect game.boats.is_empty()
 }
 
 test "a newcomer that has waited its three mats is lost, and not an older family that has just left" {
-  var game = played([7, 18, 8, 8, 18, 15, 18])
+  var game = replayed([7, 18, 8, 8, 18, 15, 18]).game
   expect waiting(game) == [(3, 1)]
   expect game.play(15).lost.map(boat => boat.family) == [3]
   expect game.houses.size == 2 and waiting(game) is [(_, 3)]
 }
 
 test "those in boats are lost with the rest when the island slips its stake" {
-  var game = played([4, 3, 18, 16, 4, 17, 6, 21, 5, 15])
+  var game = replayed([4, 3, 18, 16, 4, 17, 6, 21, 5, 15]).game
   expect game.houses.size == 3 and waiting(game) is [(_, 2)]
   expect game.play(7).lost.size == 4 and game.boats.is_empty() and game.is_over()
 }
 
 test "no family is due while there are 8, even if 7 of them are in boats" {
-  var game = played(players.full_village + [18, 15])
+  var game = replayed(players.full_village + [18, 15]).game
   expect waiting(game).map(it => it.1) == [2, 2, 2, 3, 3, 3, 3] and game.columns_needed() == 24
   first = game.boats[0]
   outcome = game.play(9)
@@ -79,8 +67,8 @@ test "no family is due while there are 8, even if 7 of them are in boats" {
 }
 
 test "a season's first marks come from its own weather" {
-  expect played([14, 6, 10, 10]).island.clock == 140
-  expect played([14, 6, 10, 10, 6]).island.clock == 148
+  expect replayed([14, 6, 10, 10]).game.island.clock == 140
+  expect replayed([14, 6, 10, 10, 6]).game.island.clock == 148
 }
 
 test "three mends earn one long mat" {
@@ -120,12 +108,12 @@ test "the harvest deals mats of 6 to 8 columns, the dry season 4 to 6, and the o
 }
 
 test "anything adrift ends a run of mends" {
-  expect played([14, 6]).mends == 2
-  expect played([14, 0]).mends == 0
+  expect replayed([14, 6]).game.mends == 2
+  expect replayed([14, 0]).game.mends == 0
 }
 
 test "an edge that only rots away is counted, and doesn't end a run of mends" {
-  var game = played([10, 8, 10, 10, 9, 10, 10])
+  var game = replayed([10, 8, 10, 10, 9, 10, 10]).game
   expect game.play(10).columns_lost == 2 and game.mends == 2
 }
 
@@ -137,18 +125,14 @@ test "the season that ends the game doesn't count" {
 
 test "any game keeps its word about what will rot, and what will be saved" (
   lake: Lake,
-  places: List<u8>,
+  bytes: List<u8>,
 ) {
-  var game = Game(lake)
-  for place in places {
-    if game.is_over() { return }
-    before = copy game
-    outcome = game.play(Int(place) % (columns - game.mat_width() + 1))
+  for Turn { before, outcome, after } in players.random_turns(lake, bytes) {
     span = outcome.change.laid.span
     parting = warnings.parting_seams(before.island)
     is_heeded = parting.all(seam => span.crosses(seam))
 
-    expect game.island.ground.contains(before.island.ground) == is_heeded
+    expect after.island.ground.contains(before.island.ground) == is_heeded
     expect outcome.is_mend == (is_heeded and not parting.is_empty())
     expect outcome.change.rotted.size <= 2
   }

@@ -1,6 +1,6 @@
-// Players for tests to watch.
+// Games and players that the tests share.
 import random
-import ./game { Game, Lake }
+import ./game { Game, Lake, Outcome }
 import ./mat { columns }
 import ./round { Round }
 
@@ -44,11 +44,40 @@ fn worth(game: Game) -> Int {
   max(score, 0)
 }
 
-// This hand is steady for a while, so that villages of every size get into trouble.
-pub fn next_place(game: Game, steady_turns: Int) -> Int {
-  var hand = random.stream(steady_turns, game.turn)
-  if game.turn < steady_turns % 64 or hand.below(3) == 0 { return best_place(game) }
-  hand.below(columns - game.mat_width() + 1)
+// One turn, with the game on each side of it.
+pub data Turn { before: Game, outcome: Outcome, after: Game }
+
+pub fn Turn.place(self) -> Int { @outcome.change.laid.span.left }
+
+// Plays until the game is lost, or until `choose` has no more places.
+pub fn turns_of(lake: Lake, choose: fn(Game) -> Int?) -> List<Turn> {
+  var game = Game(lake), turns = List<Turn>()
+  while not game.is_over() {
+    left = choose(game) else break
+    before = copy game
+    outcome = game.play(left)
+    turns.push(Turn { before, outcome, after: game })
+  }
+
+  turns
+}
+
+// Makes any number a place for this turn's mat, by counting around again if it's off the lake.
+pub fn place_from(number: Int, game: Game) -> Int { number % (columns - game.mat_width() + 1) }
+
+// A generated game, with a mat for each byte.
+pub fn random_turns(lake: Lake, bytes: [u8]) -> List<Turn> {
+  turns_of(lake, game => place_from(try bytes.get(game.turn), game))
+}
+
+// A whole generated game. The hand is steady for a while, so that villages of every size get into
+// trouble.
+pub fn tiring_turns(lake: Lake, steady_turns: Int) -> List<Turn> {
+  turns_of(lake, game => {
+    var hand = random.stream(steady_turns, game.turn)
+    if game.turn < steady_turns % 64 or hand.below(3) == 0 { return best_place(game) }
+    hand.below(columns - game.mat_width() + 1)
+  })
 }
 
 // Plays a whole game, missing the best place by about `shake` columns.
@@ -62,10 +91,31 @@ pub fn play_out(lake: Lake, shake: F64) -> Game {
   game
 }
 
-// Lets the mat slide to `place`, counting around again if that's off the lake, and lays it there.
-pub fn press_at(edit round: Round, place: Int) {
-  left = place % (columns - round.game.mat_width() + 1)
+// Lets the mat slide to `left`, and lays it there.
+pub fn press_at(edit round: Round, left: Int) {
+  require not round.game.is_over() and 0 <= left <= columns - round.game.mat_width()
+
   while not round.is_sliding() or round.aim().left != left { round.advance(0.02) }
 
   _ = round.press()
+}
+
+// The round in which these mats were laid, with the next one just setting off.
+pub fn replayed(places: [Int], lake: Lake = 1) -> Round {
+  Round.replay(lake, :lively, places) else panic("not a real game")
+}
+
+// The round on lake 1, at the moment that the last of these mats is let go.
+pub fn just_laid(places: [Int]) -> Round {
+  last = places.size - 1
+  var round = replayed(places[..last])
+  press_at(edit round, places[last])
+  round
+}
+
+// The turn on lake 1 that lays the last of these mats.
+pub fn last_turn(places: [Int]) -> Turn {
+  round = just_laid(places)
+  played = round.last else panic("no mat was laid")
+  Turn { before: played.before, outcome: played.outcome, after: round.game }
 }

@@ -57,12 +57,10 @@ test "in any season the mat stays on the lake, and can be laid anywhere on it" (
 test "a replay of any game is that game, with its next mat at the lake's edge" (
   lake: Lake,
   pace: Pace,
-  places: List<u8>,
+  bytes: List<u8>,
 ) {
   var round = Round(lake, pace)
-  for place in places {
-    if not round.game.is_over() { players.press_at(edit round, place) }
-  }
+  for turn in players.random_turns(lake, bytes) { players.press_at(edit round, turn.place()) }
 
   again = Round.replay(lake, pace, round.places()) else panic("a real game was refused")
   expect (again.game, again.pace, again.history) == (round.game, round.pace, round.history)
