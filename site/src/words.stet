@@ -1,5 +1,6 @@
 // What the page says about a game.
 import ./rules/game { Game, Outcome, losses_allowed }
+import ./rules/lookahead { can_cover_parting_seams, covers_parting_seams, most_saved, saved_by }
 import ./rules/mat { anchor, columns }
 import ./rules/seasons { Season }
 import ./rules/village { house_width }
@@ -115,12 +116,12 @@ pub fn description(game: Game) -> Text {
 // The most pressing thing to do with this turn's mat.
 pub fn advice(game: Game) -> Remark {
   spec is_stake_held = any mat in game.island.unmarked() { mat.span.covers(anchor) }
-  spec has_red_seam = any seam in 0..columns {
+  spec has_parting_seam = any seam in 0..columns {
     game.island.ground.crosses(seam) and game.hold_of(seam) == :parting
   }
 
   // Whenever a seam is red, the advice speaks of it, unless the stake is about to be bare.
-  claim if has_red_seam {
+  claim if has_parting_seam {
     result.text.contains("red seam")
       or (result.text.contains("Cover the stake") and every mat in game.island.mats {
         not mat.span.covers(anchor) or game.island.is_marked(mat)
@@ -128,9 +129,9 @@ pub fn advice(game: Game) -> Remark {
   }
 
   // It never asks for seams that the mat can't cover, and says that they can't be only if it's so.
-  claim if result.text.starts_with("Cover") { game.can_cover_red_seams() }
-  claim if game.turn > 0 and is_stake_held and has_red_seam and not must_miss_a_seam(game) {
-    if game.can_cover_red_seams() {
+  claim if result.text.starts_with("Cover") { can_cover_parting_seams(game) }
+  claim if game.turn > 0 and is_stake_held and has_parting_seam and not must_miss_a_seam(game) {
+    if can_cover_parting_seams(game) {
       result.text.starts_with("Cover the ")
     } else {
       result.text.starts_with("Choose which red seam to cover")
@@ -144,9 +145,9 @@ pub fn advice(game: Game) -> Remark {
   claim if waiting > 0 and is_stake_held {
     if must_miss_a_seam(game) {
       result.text
-        == "Widen {offer(game, game.most_saved(), waiting)} You'll have to miss a red seam."
+        == "Widen {offer(game, most_saved(game), waiting)} You'll have to miss a red seam."
     } else {
-      result.text.ends_with(offer(game, game.most_saved(), waiting))
+      result.text.ends_with(offer(game, most_saved(game), waiting))
     }
   }
 
@@ -184,7 +185,7 @@ pub fn advice(game: Game) -> Remark {
   Remark {
     text: if parting.is_empty() {
       "No seam opens this turn, so get ahead of the rot."
-    } else if game.covering_places().is_empty() {
+    } else if lookahead.covering_places(game).is_empty() {
       "You can't cover every red seam, so save the most ground that you can."
     } else {
       "{advice_for_seams(game, parting.size)}."
@@ -194,14 +195,14 @@ pub fn advice(game: Game) -> Remark {
 
 // How the advice begins, when a seam is red.
 fn advice_for_seams(game: Game, red_seams: Int) -> Text {
-  if game.covering_places().is_empty() { return "Choose which red seam to cover" }
+  if lookahead.covering_places(game).is_empty() { return "Choose which red seam to cover" }
   if red_seams == 1 { "Cover the red seam" } else { "Cover the {red_seams} red seams" }
 }
 
 // Some place would house a family on its last mat, but each that houses the most misses a red seam.
 spec fn must_miss_a_seam(game: Game) -> Bool {
-  not game.is_over() and game.most_saved() > 0 and every left in 0..=columns - game.mat_width() {
-    game.saved_by(left) < game.most_saved() or not game.covers_red_seams(left)
+  not game.is_over() and most_saved(game) > 0 and every left in 0..=columns - game.mat_width() {
+    saved_by(game, left) < most_saved(game) or not covers_parting_seams(game, left)
   }
 }
 
@@ -221,20 +222,19 @@ spec fn offer(game: Game, housed: Int, waiting: Int) -> Str {
 fn advice_for_boats(game: Game, red_seams: Int) -> Text {
   proved require not game.boats.is_empty()
   claim if red_seams > 0 { result.contains("red seam") }
-  claim if result.starts_with("Cover") { game.can_cover_red_seams() }
+  claim if result.starts_with("Cover") { can_cover_parting_seams(game) }
   claim if red_seams > 0 and not must_miss_a_seam(game) {
     result.starts_with(
-      if game.can_cover_red_seams() { "Cover the " } else { "Choose which red seam to cover" }
+      if can_cover_parting_seams(game) { "Cover the " } else { "Choose which red seam to cover" }
     )
   }
 
   spec on_last_mat = game.boats.count(boat => game.turn - boat.since == 2)
   claim if on_last_mat > 0 {
     if must_miss_a_seam(game) {
-      result
-        == "Widen {offer(game, game.most_saved(), on_last_mat)} You'll have to miss a red seam."
+      result == "Widen {offer(game, most_saved(game), on_last_mat)} You'll have to miss a red seam."
     } else {
-      result.ends_with(offer(game, game.most_saved(), on_last_mat))
+      result.ends_with(offer(game, most_saved(game), on_last_mat))
     }
   }
 
@@ -242,7 +242,7 @@ fn advice_for_boats(game: Game, red_seams: Int) -> Text {
   waiting = game.boats.count(boat => boat.mats_left(game.turn) == mats)
   prove if on_last_mat > 0 { mats == 1 }
   prove if on_last_mat > 0 { waiting == on_last_mat }
-  housed = if mats == 1 { game.most_saved() } else { waiting }
+  housed = if mats == 1 { most_saved(game) } else { waiting }
   families = waiting.with_noun("family", "families")
   cover = advice_for_seams(game, red_seams)
   if housed == 0 {
@@ -255,7 +255,7 @@ fn advice_for_boats(game: Game, red_seams: Int) -> Text {
   whom = if housed == waiting { families } else { "{housed} of {families}" }
   wanted = "{shortfall.with_noun("column", "columns")} {when} to house {whom}"
   prove if on_last_mat > 0 { offer(game, housed, waiting) == "by {wanted}." }
-  if mats == 1 and not game.covering_places().any(left => game.saved_by(left) == housed) {
+  if mats == 1 and not lookahead.covering_places(game).any(left => saved_by(game, left) == housed) {
     return "Widen by {wanted}. You'll have to miss a red seam."
   }
 

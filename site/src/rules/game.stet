@@ -165,7 +165,7 @@ pub fn Game.play(edit self, left: Int) -> Outcome {
   claim result.change.laid.laid_at == old @island.clock
   claim @island.clock == old @island.clock + old @wear()
 
-  // Ground is lost if, and only if, the mat misses a red seam, and never ground that was called
+  // Ground is lost if, and only if, the mat misses a parting seam, and never ground that was called
   // safe.
   spec is_heeded = warnings.heeds(result.change.laid.span, old @island)
   claim @island.ground.contains(old @island.ground) == is_heeded
@@ -177,7 +177,7 @@ pub fn Game.play(edit self, left: Int) -> Outcome {
   claim result.columns_lost == (old @island.ground).width_outside(@island.ground)
   claim (result.columns_lost > 0) == not is_heeded
 
-  // The next turn's red seams are just the amber ones that the mat missed, and that haven't
+  // The next turn's parting seams are just the fraying ones that the mat missed, and that haven't
   // drifted.
   claim every seam in @island.ground.left + 1..@island.ground.right {
     warnings.is_parting(@island, seam)
@@ -237,7 +237,8 @@ pub fn Game.play(edit self, left: Int) -> Outcome {
   claim (result.arrival != :nobody)
     == (@turn % 10 == 5 and old @houses.size + old @boats.size < 8 and @families_lost < 3)
 
-  // Covering every red seam is a mend. Anything adrift ends a run of them, and so does a long mat.
+  // Covering every parting seam is a mend. Anything adrift ends a run of them, and so does a long
+  // mat.
   claim result.is_mend
     == (is_heeded and any seam in 0..columns { warnings.is_parting(old @island, seam) })
   claim if result.is_mend {
@@ -288,74 +289,6 @@ pub fn Game.after(self, left: Int) -> (Game, Outcome) {
   var next = copy self
   outcome = next.play(left)
   (next, outcome)
-}
-
-// How many of the families on their last mat would have a house, if it were laid at `left`.
-pub fn Game.saved_by(self, left: Int) -> Int {
-  proved require not @is_over() and 0 <= left <= columns - @mat_width()
-
-  boats.housed_in_time(@boats, @turn, @after(left).0.houses)
-}
-
-// The most families on their last mat that any one place for this mat would bring ashore.
-pub fn Game.most_saved(self) -> Int {
-  spec last = columns - @mat_width()
-  claim 0 <= result <= @boats.size
-  claim if @is_over() { result == 0 }
-  claim if not @is_over() {
-    every left in 0..=last { @saved_by(left) <= result }
-  }
-
-  claim if not @is_over() {
-    any left in 0..=last { @saved_by(left) == result }
-  }
-
-  if @is_over() { return 0 }
-
-  var most = @saved_by(0)
-  for left in 1..columns - @mat_width() + 1 {
-    invariant every tried in 0..left { @saved_by(tried) <= most }
-
-    // Some place really does save that many.
-    invariant any tried in 0..left { @saved_by(tried) == most }
-
-    most = max(most, @saved_by(left))
-  }
-
-  most
-}
-
-// The places at which this turn's mat would cover every red seam.
-pub fn Game.covering_places(self) -> List<Int> {
-  claim every left: Int {
-    result.has(left) == (0 <= left <= columns - @mat_width() and @covers_red_seams(left))
-  }
-
-  claim result.is_empty() == not @can_cover_red_seams()
-
-  seams = warnings.parting_seams(@island)
-  width = @mat_width()
-  var places = List<Int>()
-  for left in 0..columns - width + 1 {
-    invariant every tried: Int {
-      places.has(tried) == (0 <= tried < left and @covers_red_seams(tried))
-    }
-
-    if seams.all(seam => left < seam < left + width) { places.push(left) }
-  }
-
-  prove places.is_empty() or places.has(places[0])
-  places
-}
-
-pub spec fn Game.can_cover_red_seams(self) -> Bool {
-  any left in 0..=columns - @mat_width() { @covers_red_seams(left) }
-}
-
-pub spec fn Game.covers_red_seams(self, left: Int) -> Bool {
-  every seam in 0..columns {
-    not warnings.is_parting(@island, seam) or left < seam < left + @mat_width()
-  }
 }
 
 fn Game.receive_family(edit self) -> Arrival {

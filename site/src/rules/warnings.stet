@@ -3,7 +3,8 @@ import ./binding { anchored_span, is_anchored, is_anchored_span, is_bound }
 import ./island { Change, Island, Wear, lifespan }
 import ./mat { Mat, Span, anchor, columns }
 
-// A parting seam opens at the end of this turn, and a fraying one at the end of the next.
+// A parting seam opens at the end of this turn, and a fraying one at the end of the next. The
+// player knows them by their colors, as red and amber.
 pub type Hold = sound | fraying | parting
 
 // `wear` is how far the clock will run in this turn.
