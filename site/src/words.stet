@@ -1,9 +1,9 @@
 // What the page says about a game.
-import ./rules/game { Game, Outcome, losses_allowed }
-import ./rules/lookahead { can_cover_parting_seams, covers_parting_seams, most_saved, saved_by }
+import ./rules/asks { Ask, LastMat, Room, Seams }
+import ./rules/game { Game, Outcome }
+import ./rules/lookahead { can_cover_parting_seams, most_saved, must_miss_a_seam }
 import ./rules/mat { anchor, columns }
 import ./rules/seasons { Season }
-import ./rules/village { house_width }
 import ./rules/warnings
 
 pub type Tone = plain | good | bad
@@ -41,7 +41,7 @@ fn island_news(outcome: Outcome, game: Game) -> Remark? {
     return Remark { text: "Nothing holds the stake. The island drifts away.", tone: :bad }
   }
 
-  lost = outcome.columns_lost.with_noun("column", "columns")
+  lost = columns_text(outcome.columns_lost)
   if change.drifted == [change.laid] {
     text = if outcome.columns_lost > 0 {
       "That mat floats off, and the edge rots away: {lost} lost."
@@ -66,7 +66,7 @@ fn island_news(outcome: Outcome, game: Game) -> Remark? {
 
 fn family_news(outcome: Outcome, game: Game) -> List<Remark> {
   if game.has_slipped() {
-    everyone = outcome.lost.size.with_noun("family", "families")
+    everyone = families_text(outcome.lost.size)
     return [Remark { text: "No room: {everyone} had to leave.", tone: :bad }]
   }
 
@@ -141,123 +141,100 @@ pub fn advice(game: Game) -> Remark {
 
   // On a last mat, it offers to house just as many families as the best place would. It asks for
   // the red seams too only if one place does both.
-  spec waiting = game.boats.count(boat => game.turn - boat.since == 2)
-  claim if waiting > 0 and is_stake_held {
+  spec on_last_mat = game.boats.count(boat => game.turn - boat.since == 2)
+  spec housed = most_saved(game)
+  spec lacking = 3 * (game.houses.size + housed) - game.island.ground.width()
+  claim if on_last_mat > 0 and is_stake_held {
     if must_miss_a_seam(game) {
-      result.text
-        == "Widen {offer(game, most_saved(game), waiting)} You'll have to miss a red seam."
+      result.text == "Widen {offer(lacking, housed, on_last_mat)} You'll have to miss a red seam."
     } else {
-      result.text.ends_with(offer(game, most_saved(game), waiting))
+      result.text.ends_with(offer(lacking, housed, on_last_mat))
     }
   }
 
-  island = game.island
-  parting = warnings.parting_seams(island)
-  shortfall = game.columns_needed() - island.ground.width()
-  if game.turn == 0 {
-    return Remark {
-      text: "The striped mat rots this turn. Tap or press Space to lay yours across the red seam.",
-    }
+  ask = asks.most_pressing(game)
+  Remark { text: wording(ask), tone: if ask is :bare_stake { :bad } else { :plain } }
+}
+
+// The claims of this and its helpers are steps toward those of `advice`.
+fn wording(ask: Ask) -> Text {
+  claim if ask.seams() is not none { result.contains("red seam") }
+  claim if result.starts_with("Cover") { ask.seams() is some(:within_reach(_, _)) }
+  claim if ask.seams() is some(:within_reach(_, _)) { result.starts_with("Cover the ") }
+  claim if ask.seams() is some(:too_far_apart) and ask is not :seams_alone(_) {
+    result.starts_with("Choose which red seam to cover")
   }
 
-  if not island.unmarked().any(mat => mat.span.covers(anchor)) {
-    return Remark {
-      text: "The last mat on the stake is rotting. Cover the stake, or lose everything!",
-      tone: :bad,
+  match ask {
+    :first_mat =>
+      "The striped mat rots this turn. Tap or press Space to lay yours across the red seam."
+    :bare_stake => "The last mat on the stake is rotting. Cover the stake, or lose everything!"
+    :last_mat(chance) => last_mat_wording(chance)
+    :room_for_boats(seams, lacking, families, mats) => {
+      whom = families_text(families)
+      "{widen(seams)} by {columns_text(lacking)} within {mats} mats to house {whom}."
     }
-  }
-
-  if not game.boats.is_empty() { return Remark { text: advice_for_boats(game, parting.size) } }
-
-  if shortfall > 0 {
-    turns = seasons.turns_left(game.turn)
-    when = if turns == 1 { "after this mat" } else { "in {turns} mats" }
-    needed = shortfall.with_noun("column", "columns")
-    return Remark {
-      text: if parting.is_empty() {
-        "A family arrives {when}. Widen the island by {needed}."
-      } else {
-        "{advice_for_seams(game, parting.size)}, and widen by {needed} for the family due {when}."
-      },
-    }
-  }
-
-  Remark {
-    text: if parting.is_empty() {
-      "No seam opens this turn, so get ahead of the rot."
-    } else if lookahead.covering_places(game).is_empty() {
+    :room_for_newcomer(none, lacking, mats) =>
+      "A family arrives {arrival_time(mats)}. Widen the island by {columns_text(lacking)}."
+    :room_for_newcomer(seams, lacking, mats) =>
+      "{widen(seams)} by {columns_text(lacking)} for the family due {arrival_time(mats)}."
+    :seams_alone(none) => "No seam opens this turn, so get ahead of the rot."
+    :seams_alone(some(:too_far_apart)) =>
       "You can't cover every red seam, so save the most ground that you can."
-    } else {
-      "{advice_for_seams(game, parting.size)}."
-    },
+    :seams_alone(some(seams)) => "{cover(seams)}."
   }
 }
 
-// How the advice begins, when a seam is red.
-fn advice_for_seams(game: Game, red_seams: Int) -> Text {
-  if lookahead.covering_places(game).is_empty() { return "Choose which red seam to cover" }
-  if red_seams == 1 { "Cover the red seam" } else { "Cover the {red_seams} red seams" }
-}
-
-// Some place would house a family on its last mat, but each that houses the most misses a red seam.
-spec fn must_miss_a_seam(game: Game) -> Bool {
-  not game.is_over() and most_saved(game) > 0 and every left in 0..=columns - game.mat_width() {
-    saved_by(game, left) < most_saved(game) or not covers_parting_seams(game, left)
+fn last_mat_wording(chance: LastMat) -> Text {
+  match chance {
+    :room(seams, room) => "{widen(seams)} {with_this_mat(room)}"
+    :room_but_not_seams(room) => "Widen {with_this_mat(room)} You'll have to miss a red seam."
+    :too_late(none, families) => too_late(families)
+    :too_late(some(seams), families) => "{cover(seams)}. {too_late(families)}"
   }
 }
 
-// What the advice offers, if `housed` of the families on their last mat can be brought ashore.
-spec fn offer(game: Game, housed: Int, waiting: Int) -> Str {
-  families = if waiting == 1 { "1 family" } else { "{waiting} families" }
+fn cover(seams: Seams) -> Text {
+  claim result.contains("red seam")
+
+  match seams {
+    :within_reach(1, _) => "Cover the red seam"
+    :within_reach(count, _) => "Cover the {count} red seams"
+    :too_far_apart => "Choose which red seam to cover"
+  }
+}
+
+fn widen(seams: Seams?) -> Text {
+  if seams is some(parting) { "{cover(parting)}, and widen" } else { "Widen" }
+}
+
+fn with_this_mat(room: Room) -> Text {
+  claim if 0 < room.housed and 0 < room.columns <= columns and 0 < room.families <= 8 {
+    result == offer(room.columns, room.housed, room.families)
+  }
+
+  families = families_text(room.families)
+  whom = if room.housed == room.families { families } else { "{room.housed} of {families}" }
+  "by {columns_text(room.columns)} with this mat to house {whom}."
+}
+
+fn too_late(families: Int) -> Text { "It's too late to make room for {families_text(families)}." }
+
+fn arrival_time(mats: Int) -> Text {
+  if mats == 1 { "after this mat" } else { "in {mats} mats" }
+}
+
+fn columns_text(count: Int) -> Text { count.with_noun("column", "columns") }
+
+fn families_text(count: Int) -> Text { count.with_noun("family", "families") }
+
+// What the advice offers, if `housed` of the families on their last mat can be brought ashore, and
+// the island is `lacking` so many columns for them.
+spec fn offer(lacking: Int, housed: Int, on_last_mat: Int) -> Str {
+  families = if on_last_mat == 1 { "1 family" } else { "{on_last_mat} families" }
   if housed == 0 { return "It's too late to make room for {families}." }
 
-  lacking = 3 * (game.houses.size + housed) - game.island.ground.width()
   room = if lacking == 1 { "1 column" } else { "{lacking} columns" }
-  whom = if housed == waiting { families } else { "{housed} of {families}" }
+  whom = if housed == on_last_mat { families } else { "{housed} of {families}" }
   "by {room} with this mat to house {whom}."
-}
-
-// What it takes to house those with the fewest mats left, who are at the front of the queue. On
-// their last mat, it only asks for what one place can do.
-fn advice_for_boats(game: Game, red_seams: Int) -> Text {
-  proved require not game.boats.is_empty()
-  claim if red_seams > 0 { result.contains("red seam") }
-  claim if result.starts_with("Cover") { can_cover_parting_seams(game) }
-  claim if red_seams > 0 and not must_miss_a_seam(game) {
-    result.starts_with(
-      if can_cover_parting_seams(game) { "Cover the " } else { "Choose which red seam to cover" }
-    )
-  }
-
-  spec on_last_mat = game.boats.count(boat => game.turn - boat.since == 2)
-  claim if on_last_mat > 0 {
-    if must_miss_a_seam(game) {
-      result == "Widen {offer(game, most_saved(game), on_last_mat)} You'll have to miss a red seam."
-    } else {
-      result.ends_with(offer(game, most_saved(game), on_last_mat))
-    }
-  }
-
-  mats = game.boats[0].mats_left(game.turn)
-  waiting = game.boats.count(boat => boat.mats_left(game.turn) == mats)
-  prove if on_last_mat > 0 { mats == 1 }
-  prove if on_last_mat > 0 { waiting == on_last_mat }
-  housed = if mats == 1 { most_saved(game) } else { waiting }
-  families = waiting.with_noun("family", "families")
-  cover = advice_for_seams(game, red_seams)
-  if housed == 0 {
-    too_late = "It's too late to make room for {families}."
-    return if red_seams == 0 { too_late } else { "{cover}. {too_late}" }
-  }
-
-  shortfall = (game.houses.size + housed) * house_width - game.island.ground.width()
-  when = if mats == 1 { "with this mat" } else { "within {mats} mats" }
-  whom = if housed == waiting { families } else { "{housed} of {families}" }
-  wanted = "{shortfall.with_noun("column", "columns")} {when} to house {whom}"
-  prove if on_last_mat > 0 { offer(game, housed, waiting) == "by {wanted}." }
-  if mats == 1 and not lookahead.covering_places(game).any(left => saved_by(game, left) == housed) {
-    return "Widen by {wanted}. You'll have to miss a red seam."
-  }
-
-  if red_seams == 0 { "Widen by {wanted}." } else { "{cover}, and widen by {wanted}." }
 }

@@ -197,18 +197,18 @@ test "in any game, the advice for a last mat is what a slow model gives" (
   set_time_limit(120s)
   for turn in players.tiring_turns(lake, steady_turns) {
     game = turn.before
-    waiting = game.boats.count(boat => game.turn - boat.since == 2)
+    on_last_mat = game.boats.count(boat => game.turn - boat.since == 2)
     said = advice(game).text
-    if waiting == 0 or said.contains("Cover the stake") {
+    if on_last_mat == 0 or said.contains("Cover the stake") {
       expect ["too late", "with this mat", "have to miss"].all(it => not said.contains(it))
     } else {
       places = prospects(game)
-      housed = min(places.map(it => it.0).max() else 0, waiting)
+      housed = min(places.map(it => it.0).max() else 0, on_last_mat)
       lacking = 3 * (game.houses.size + housed) - game.island.ground.width()
       expect housed <= 0 or 0 < lacking <= game.mat_width()
       asked = "by {lacking.with_noun("column", "columns")} with this mat to house"
-      families = waiting.with_noun("family", "families")
-      offered = if housed < waiting {
+      families = on_last_mat.with_noun("family", "families")
+      offered = if housed < on_last_mat {
         "{asked} {housed} of {families}."
       } else {
         "{asked} {families}."

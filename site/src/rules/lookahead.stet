@@ -72,3 +72,10 @@ pub spec fn covers_parting_seams(game: Game, left: Int) -> Bool {
     not warnings.is_parting(game.island, seam) or left < seam < left + game.mat_width()
   }
 }
+
+// Some place would house a family on its last mat, but each that houses the most misses a seam.
+pub spec fn must_miss_a_seam(game: Game) -> Bool {
+  not game.is_over() and most_saved(game) > 0 and every left in 0..=columns - game.mat_width() {
+    saved_by(game, left) < most_saved(game) or not covers_parting_seams(game, left)
+  }
+}
