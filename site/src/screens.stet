@@ -93,7 +93,7 @@ pub view Ending(game: Game) {
 
   // "Play again" gets the focus late, so it mustn't take it from a button that's been chosen since.
   live offers_replay = play.has_ending_sunk_in and not @has_focus_moved
-  live cause = if game.has_slipped() {
+  live cause = if game.island.has_slipped() {
     "The island slipped its stake."
   } else {
     "Too many families found no room."

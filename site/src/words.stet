@@ -37,7 +37,7 @@ pub fn news(outcome: Outcome, game: Game) -> List<Remark> {
 
 fn island_news(outcome: Outcome, game: Game) -> Remark? {
   change = outcome.change
-  if game.has_slipped() {
+  if game.island.has_slipped() {
     return Remark { text: "Nothing holds the stake. The island drifts away.", tone: :bad }
   }
 
@@ -65,7 +65,7 @@ fn island_news(outcome: Outcome, game: Game) -> Remark? {
 }
 
 fn family_news(outcome: Outcome, game: Game) -> List<Remark> {
-  if game.has_slipped() {
+  if game.island.has_slipped() {
     everyone = families_text(outcome.lost.size)
     return [Remark { text: "No room: {everyone} had to leave.", tone: :bad }]
   }
@@ -98,9 +98,9 @@ fn family_news(outcome: Outcome, game: Game) -> List<Remark> {
 
 // The picture in words, for someone who can't see it. Columns are counted from 1 here.
 pub fn description(game: Game) -> Text {
-  ground = game.island.ground
-  if ground.width() == 0 { return "Open water, where the island was." }
+  if game.island.has_slipped() { return "Open water, where the island was." }
 
+  ground = game.island.ground
   houses = game.houses.size.with_noun("house", "houses")
   seams = warnings.parting_seams(game.island).map(seam => "{seam}").join(", ")
   warning = if seams.is_empty() { "" } else { " About to open after column {seams}." }

@@ -32,7 +32,7 @@ test "in any game, those who leave sail outward if they can, and the rest end up
       [pose] = poses(round).filter(it => it.family == house.family) else panic("not drawn once")
       sailed = pose.middle - (F64(house.left) + 1.5)
       expect pose.boat == 1.0
-      if round.game.has_slipped() { expect sailed.abs() > 1.0 }
+      if round.game.island.has_slipped() { expect sailed.abs() > 1.0 }
 
       // A berth may be nearer in than a house at the lake's edge, or on the less crowded side.
       end = if round.game.expects_family() { 21.8 } else { 25.5 }

@@ -1,4 +1,5 @@
 // The families that have no room, and queue in their boats for some.
+import ./island { Island }
 import ./mat { Span }
 import ./village { House, are_apart, homes_of, room_on, stand_on }
 
@@ -43,31 +44,33 @@ pub fn housed_in_time(queue: [Boat], turn: Size, houses: [House]) -> Int {
   queue.count(boat => boat.mats_left(turn) == 1 and houses.any(it => it.family == boat.family))
 }
 
-// What a mat does to the families that are already here. Returns the houses that no longer fit, the
-// boats that came ashore, and the boats that were lost.
+// The houses that no longer fit, as they stood, and the boats that came ashore or were lost.
+pub data Moves { displaced: List<House>, ashore: List<Boat>, lost: List<Boat> }
+
+// What a mat does to the families that are already here, where `island` is as the mat left it.
 pub fn settle(
   edit queue: List<Boat>,
   edit houses: List<House>,
-  ground: Span,
+  island: Island,
   turn: Size,
-) -> (List<House>, List<Boat>, List<Boat>) {
+) -> Moves {
   proved require are_apart(houses) and is_in_order(queue) and houses.size + queue.size <= 8
   proved require village.are_on_lake(houses)
   proved require every boat in queue { 1 <= turn - boat.since <= 3 }
   proved require every family: Int { homes_of(family, houses) + boats_of(family, queue) <= 1 }
-  claim are_apart(houses) and stand_on(houses, ground) and is_in_order(queue)
-  claim houses.size + queue.size + result.2.size == old houses.size + old queue.size
-  claim (queue.is_empty() and result.2.is_empty()) or houses.size >= room_on(ground)
-  claim every house in result.0 { old houses.has(house) }
-  claim if stand_on(old houses, ground) { result.0.is_empty() }
+  claim are_apart(houses) and stand_on(houses, island.ground) and is_in_order(queue)
+  claim houses.size + queue.size + result.lost.size == old houses.size + old queue.size
+  claim (queue.is_empty() and result.lost.is_empty()) or houses.size >= room_on(island.ground)
+  claim every house in result.displaced { old houses.has(house) }
+  claim if stand_on(old houses, island.ground) { result.displaced.is_empty() }
   claim every family: Int {
-    homes_of(family, houses) + homes_of(family, result.0)
-      == homes_of(family, old houses) + boats_of(family, result.1)
+    homes_of(family, houses) + homes_of(family, result.displaced)
+      == homes_of(family, old houses) + boats_of(family, result.ashore)
   }
 
   claim every family: Int {
-    boats_of(family, queue) + boats_of(family, result.1) + boats_of(family, result.2)
-      == boats_of(family, old queue) + homes_of(family, result.0)
+    boats_of(family, queue) + boats_of(family, result.ashore) + boats_of(family, result.lost)
+      == boats_of(family, old queue) + homes_of(family, result.displaced)
   }
 
   claim every boat in queue { 0 <= turn - boat.since < 3 }
@@ -75,15 +78,15 @@ pub fn settle(
     old queue.has(boat) or (boat.since == turn and boats_of(boat.family, old queue) == 0)
   }
 
-  claim every boat in result.1 { boat.since < turn }
-  claim all_go_before(result.1, queue) and all_go_before(result.1, result.2)
-  claim if ground.width() == 0 {
+  claim every boat in result.ashore { boat.since < turn }
+  claim all_go_before(result.ashore, queue) and all_go_before(result.ashore, result.lost)
+  claim if island.has_slipped() {
     houses.is_empty() and queue.is_empty()
   } else {
-    every boat in result.2 { old queue.has(boat) and turn - boat.since == 3 }
+    every boat in result.lost { old queue.has(boat) and turn - boat.since == 3 }
   }
 
-  displaced = village.resettle(edit houses, ground)
+  displaced = village.resettle(edit houses, island.ground)
   launched = launch(displaced, turn)
   queue.extend(launched)
   spec everyone = queue
@@ -91,9 +94,9 @@ pub fn settle(
     boats_of(family, everyone) == boats_of(family, old queue) + homes_of(family, displaced)
   }
 
-  ashore = land(edit queue, edit houses, ground)
-  lost = give_up(edit queue, turn, ground.width() == 0)
-  (displaced, ashore, lost)
+  ashore = land(edit queue, edit houses, island.ground)
+  lost = lose_overdue(edit queue, turn, island.has_slipped())
+  Moves { displaced, ashore, lost }
 }
 
 // Boats for the families of these houses, in the order that the families came to the lake.
@@ -129,7 +132,7 @@ fn land(edit queue: List<Boat>, edit houses: List<House>, ground: Span) -> List<
 }
 
 // Takes out those who have nothing more to wait for, which with no island is everyone.
-fn give_up(edit queue: List<Boat>, turn: Size, has_slipped: Bool) -> List<Boat> {
+fn lose_overdue(edit queue: List<Boat>, turn: Size, has_slipped: Bool) -> List<Boat> {
   proved require is_in_order(queue)
   claim is_in_order(queue) and queue.size + result.size == old queue.size
   claim every family: Int {

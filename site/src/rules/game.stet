@@ -1,7 +1,7 @@
 // A whole game: the island, its village and the calendar, one turn at a time.
 import random
 import ./binding { is_anchored }
-import ./boats { Boat, all_go_before, boats_of }
+import ./boats { Boat, Moves, all_go_before, boats_of }
 import ./island { Change, Island, Wear }
 import ./mat { Mat, Span, columns }
 import ./seasons { Season }
@@ -100,8 +100,6 @@ pub fn Game.is_over(self) -> Bool {
 
   @families_lost >= losses_allowed
 }
-
-pub fn Game.has_slipped(self) -> Bool { @island.mats.is_empty() }
 
 pub fn Game.season(self) -> Season { seasons.season_of(@turn) }
 
@@ -272,9 +270,8 @@ pub fn Game.play(edit self, left: Int) -> Outcome {
   @turn += 1
 
   prove @island.mats.is_empty() or @island.ground.overlaps(@island.mats[0].span)
-  prove @island.mats.is_empty() == (@island.ground.width() == 0)
   prove @island.mats.is_empty() or @island.ground.contains(@island.mats[0].span)
-  (displaced, ashore, lost) = boats.settle(edit @boats, edit @houses, @island.ground, @turn)
+  Moves { displaced, ashore, lost } = boats.settle(edit @boats, edit @houses, @island, @turn)
 
   proof nobody_is_new(old self, @houses, @boats)
   @families_lost += lost.size

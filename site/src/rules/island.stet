@@ -25,6 +25,13 @@ pub data Change { laid: Mat, rotted: List<Mat>, drifted: List<Mat> }
 // Open water, which the first mat has to be laid on the stake to stay in.
 pub fn Island.new() -> Island { Island { mats: [], ground: anchored_span([]), clock: 0 } }
 
+// Once no mat is left on the stake, every other has drifted away too.
+pub fn Island.has_slipped(self) -> Bool {
+  claim result == (@ground.width() == 0)
+
+  @mats.is_empty()
+}
+
 pub fn Island.age(self, mat: Mat) -> Int { @clock - mat.laid_at }
 
 pub fn Island.is_marked(self, mat: Mat) -> Bool { @age(mat) >= lifespan }

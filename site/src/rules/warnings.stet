@@ -63,8 +63,8 @@ pub fn stretches_at_risk(island: Island) -> List<Span> {
   claim every stretch in result { stretch.width() > 0 }
   claim every i in 1..result.size { result[i - 1].right < result[i].left }
 
+  if island.has_slipped() { return [] }
   (ground, safe) = (island.ground, safe_ground(island))
-  if ground.width() == 0 { return [] }
   if safe.width() == 0 { return [ground] }
 
   var stretches = List<Span>()
