@@ -1,6 +1,6 @@
 // The families that have no room, and queue in their boats for some.
 import ./island { Island }
-import ./mat { Span }
+import ./mat { Span, columns }
 import ./village { House, are_apart, homes_of, room_on, stand_on }
 
 // A family waits through this many mats.
@@ -97,6 +97,37 @@ pub fn settle(
   ashore = land(edit queue, edit houses, island.ground)
   lost = lose_overdue(edit queue, turn, island.has_slipped())
   Moves { displaced, ashore, lost }
+}
+
+pub type Arrival = nobody | settled(family: Int) | waiting(family: Int)
+
+// A new family moves in if there's room, and otherwise joins the back of the queue.
+pub fn receive(
+  edit queue: List<Boat>,
+  edit houses: List<House>,
+  family: Int,
+  ground: Span,
+  turn: Size,
+) -> Arrival {
+  proved require are_apart(houses) and stand_on(houses, ground)
+  claim are_apart(houses) and stand_on(houses, ground)
+  claim if old houses.size < room_on(ground) {
+    result == :settled(family) and queue == old queue and houses.size == old houses.size + 1
+  } else {
+    result == :waiting(family)
+      and houses == old houses
+      and queue == old queue + [Boat { family, since: turn, from: columns }]
+  }
+
+  claim every other: Int {
+    homes_of(other, houses)
+      == homes_of(other, old houses) + (if result == :settled(other) { 1 } else { 0 })
+  }
+
+  if village.welcome(edit houses, family, ground) { return :settled(family) }
+
+  queue.push(Boat { family, since: turn, from: columns })
+  :waiting(family)
 }
 
 // Boats for the families of these houses, in the order that the families came to the lake.

@@ -1,7 +1,7 @@
 // A whole game: the island, its village and the calendar, one turn at a time.
 import random
 import ./binding { is_anchored }
-import ./boats { Boat, Moves, all_go_before, boats_of }
+import ./boats { Arrival, Boat, Moves, all_go_before, boats_of }
 import ./island { Change, Island, Wear }
 import ./mat { Mat, Span, columns }
 import ./seasons { Season }
@@ -58,8 +58,6 @@ pub type Game {
   claim 0 <= @mends <= mends_for_long_mat
   // These grow no faster than the turns, so no replay can overflow them.
   claim @families_seen <= 3 + @turn and @island.clock <= 100 * (@turn + 1)
-
-pub type Arrival = nobody | settled(family: Int) | waiting(family: Int)
 
 // What happened in one turn. It's a mend if seams were parting, and no ground was lost.
 // `displaced` has the houses that no longer fit, as they stood. If the island slipped its stake,
@@ -249,33 +247,44 @@ pub fn Game.play(edit self, left: Int) -> Outcome {
   // The score never falls, so a record that's saved in mid-game is never more than was earned.
   claim old @seasons_kept() <= @seasons_kept() <= @turn / 5
 
-  // A game that isn't over has a house, so its island has seams to warn of.
-  prove @houses[0].left + house_width <= @island.ground.right
-
   proof nobody_is_in_two_places(self)
 
-  is_arrival_due = @expects_family() and seasons.turns_left(@turn) == 1
-  was_parting = not warnings.parting_seams(@island).is_empty()
   ground_before = @island.ground
-  span = Span { left, right: left + @mat_width() }
-  mends = if @has_long_mat() { 0 } else { @mends }
+  had_long_mat = @has_long_mat()
+  was_parting = not warnings.parting_seams(@island).is_empty()
+  is_arrival_due = @expects_family() and seasons.turns_left(@turn) == 1
 
-  spec before = @island
-  change = @island.lay(span, @wear())
-  proof warnings.come_true(before, change, before.unmarked() + [change.laid], old @wear(), @island)
-  proof mats_stay_wide(before, change.laid, before.unmarked() + [change.laid], @island.mats)
+  // The island takes the mat, rots and drifts.
+  change = @island.lay(Span { left, right: left + @mat_width() }, @wear())
   columns_lost = ground_before.width_outside(@island.ground)
-  is_mend = was_parting and @island.ground.contains(ground_before)
-  @mends = if not change.drifted.is_empty() { 0 } else if is_mend { mends + 1 } else { mends }
   @turn += 1
 
-  prove @island.mats.is_empty() or @island.ground.overlaps(@island.mats[0].span)
-  prove @island.mats.is_empty() or @island.ground.contains(@island.mats[0].span)
-  Moves { displaced, ashore, lost } = boats.settle(edit @boats, edit @houses, @island, @turn)
+  // The run of mends ends, or grows.
+  is_mend = was_parting and columns_lost == 0
+  if had_long_mat or not change.drifted.is_empty() { @mends = 0 }
+  if is_mend { @mends += 1 }
 
-  proof nobody_is_new(old self, @houses, @boats)
+  // The families move, and then a new one may come.
+  Moves { displaced, ashore, lost } = boats.settle(edit @boats, edit @houses, @island, @turn)
   @families_lost += lost.size
-  arrival = if is_arrival_due and not @is_over() { @receive_family() } else { Arrival.nobody }
+  var arrival = Arrival.nobody
+  if is_arrival_due and @families_lost < losses_allowed {
+    arrival = boats.receive(edit @boats, edit @houses, @families_seen, @island.ground, @turn)
+    @families_seen += 1
+  }
+
+  proof {
+    // A game that isn't over has a house, so its island had seams to warn of.
+    prove (old @houses)[0].left + house_width <= ground_before.right
+    spec sound = (old @island).unmarked() + [change.laid]
+    prove sound.size <= Size.max_items()
+    warnings.come_true(old @island, change, sound, old @wear(), @island)
+    mats_stay_wide(old @island, change.laid, sound, @island.mats)
+    prove @island.mats.is_empty() or @island.ground.overlaps(@island.mats[0].span)
+    prove @island.mats.is_empty() or @island.ground.contains(@island.mats[0].span)
+    nobody_is_unseen(@families_seen, @houses, @boats)
+  }
+
   Outcome { change, columns_lost, is_mend, displaced, ashore, lost, arrival }
 }
 
@@ -288,40 +297,6 @@ pub fn Game.after(self, left: Int) -> (Game, Outcome) {
   (next, outcome)
 }
 
-fn Game.receive_family(edit self) -> Arrival {
-  proved require @families() < most_families and not @houses.is_empty()
-  proved require @families_seen < 3 + @turn
-  spec newcomer = old @families_seen
-  claim identical(self, Game {
-    ..old self,
-    houses: @houses,
-    boats: @boats,
-    families_seen: @families_seen,
-  })
-
-  claim @families_seen == newcomer + 1
-  claim if old @houses.size < village.room_on(@island.ground) {
-    result == :settled(newcomer) and @boats == old @boats and @houses.size == old @houses.size + 1
-  } else {
-    result == :waiting(newcomer)
-      and @houses == old @houses
-      and @boats == old @boats + [Boat { family: newcomer, since: @turn, from: columns }]
-  }
-
-  claim every other: Int {
-    homes_of(other, @houses)
-      == homes_of(other, old @houses) + (if result == :settled(other) { 1 } else { 0 })
-  }
-
-  family = @families_seen
-  @families_seen += 1
-  if village.welcome(edit @houses, family, @island.ground) { return :settled(family) }
-
-  boat = Boat { family, since: @turn, from: columns }
-  @boats.push(boat)
-  :waiting(family)
-}
-
 proof fn nobody_is_in_two_places(game: Game) {
   claim every family: Int {
     homes_of(family, game.houses) + boats_of(family, game.boats)
@@ -329,17 +304,17 @@ proof fn nobody_is_in_two_places(game: Game) {
   }
 }
 
-proof fn nobody_is_new(before: Game, houses: [House], queue: [Boat]) {
+proof fn nobody_is_unseen(families_seen: Int, houses: [House], queue: [Boat]) {
   require every family: Int {
     homes_of(family, houses) + boats_of(family, queue)
-      <= homes_of(family, before.houses) + boats_of(family, before.boats)
+      <= (if 0 <= family < families_seen { 1 } else { 0 })
   }
 
-  claim every house in houses { 0 <= house.family < before.families_seen } by {
+  claim every house in houses { 0 <= house.family < families_seen } by {
     prove homes_of(house.family, houses) > 0 and boats_of(house.family, queue) >= 0
   }
 
-  claim every boat in queue { 0 <= boat.family < before.families_seen } by {
+  claim every boat in queue { 0 <= boat.family < families_seen } by {
     prove boats_of(boat.family, queue) > 0 and homes_of(boat.family, houses) >= 0
   }
 }
