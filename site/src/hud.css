@@ -32,7 +32,7 @@ dd {
 }
 
 dd small { color: var(--mist); font-size: max(0.67em, 0.65rem); font-weight: 500 }
-#kept dd { color: var(--straw) }
+#score dd { color: var(--straw) }
 .short dd, .short dd small { color: #ffab98 }
 
 .pips { display: inline-flex; gap: 0.16em }

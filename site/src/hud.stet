@@ -18,7 +18,7 @@ pub view Figures(game: Game) {
         <Pips filled={@laid} total={turns_per_season} noun="mats laid this season"/>
       </dd>
     </div>
-    <div id="kept"><dt>"Seasons"</dt><dd>"{game.seasons_kept()}"</dd></div>
+    <div id="score"><dt>"Seasons"</dt><dd>"{game.score()}"</dd></div>
     <div id="room" class.short={@width < game.columns_needed()}>
       <dt>"Columns"</dt>
       <dd>"{@width} " <small>"need {game.columns_needed()}"</small></dd>

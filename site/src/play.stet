@@ -105,7 +105,7 @@ pub fn lay_mat() {
   sound.play_turn(outcome, @round.game)
 
   // A record is saved as it's set, so that closing the page doesn't lose it.
-  seasons = @round.game.seasons_kept()
+  seasons = @round.game.score()
   if records.note(@round.pace, seasons) { @record_set = seasons }
   if @round.game.is_over() { keeping.clear() } else { keeping.save(as_kept()) }
 }

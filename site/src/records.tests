@@ -65,14 +65,14 @@ test "a gentle game beats the gentle record, and leaves a higher lively one alon
 
 test "records that another tab sets in mid-game aren't overwritten" {
   set_time_limit(120s)
-  (theirs, kept) = each(
+  (theirs, merged) = each(
     (`{"gentle":7,"lively":0}`, `{"gentle":7,"lively":1}`),
     (`{"gentle":0,"lively":5}`, `{"gentle":0,"lively":5}`),
   )
   tab = playing()
   tab.store(:local, records_key, theirs)
   play_first_season(tab)
-  expect saved(tab) == kept
+  expect saved(tab) == merged
 }
 
 test "records that can't be read count as none" {
@@ -89,7 +89,7 @@ test "the game goes on when its record can't be saved" {
   tab = playing()
   tab.set_storage_full(true)
   play_first_season(tab)
-  expect saved(tab) is none and tab.texts(css("#kept dd")) == ["1"]
+  expect saved(tab) is none and tab.texts(css("#score dd")) == ["1"]
 }
 
 test "a game that's worse than another tab's isn't called a new record" {

@@ -106,7 +106,7 @@ pub view Ending(game: Game) {
   >
     <div class="summary">
       <p>{@cause}</p>
-      <h2>"{game.seasons_kept().with_noun("season", "seasons")} afloat"</h2>
+      <h2>"{game.score().with_noun("season", "seasons")} afloat"</h2>
       <p>"You laid {game.turn.with_noun("mat", "mats")} on lake {game.lake}."</p>
       if play.holds_record {
         <p class="best new">"That's a new record!"</p>
@@ -137,7 +137,7 @@ view Challenge(game: Game, is_unready: Bool) {
   fn copy_link() {
     played_at = play.round.pace.name
     link = "{window.location.origin}{window.location.pathname}?lake={game.lake}&pace={played_at}"
-    lasted = game.seasons_kept().with_noun("season", "seasons")
+    lasted = game.score().with_noun("season", "seasons")
     is_copied = await Clipboard.write(
       "I kept my reed island afloat for {lasted} at the {played_at} pace. Can you? {link}"
     )

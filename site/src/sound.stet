@@ -46,7 +46,7 @@ fn tune(outcome: Outcome, game: Game) -> List<Int> {
   if outcome.lacked_room() { return [5, 3, 1, 0] }
   if outcome.columns_lost > 0 or not outcome.change.drifted.is_empty() { return [3, 1] }
   if not outcome.ashore.is_empty() { return [3, 5, 6, 8] }
-  if seasons.turns_left(game.turn) == seasons.turns_per_season { return [5, 6, 8, 7, 9, 10] }
+  if seasons.is_first_of_season(game.turn) { return [5, 6, 8, 7, 9, 10] }
   if outcome.is_mend { [4 + game.mends, 6 + game.mends] } else { [] }
 }
 

@@ -30,8 +30,10 @@ pub fn news(outcome: Outcome, game: Game) -> List<Remark> {
   if island_news(outcome, game) is some(remark) { remarks.push(remark) }
   remarks.append(family_news(outcome, game))
 
-  is_new_season = seasons.turns_left(game.turn) == seasons.turns_per_season
-  if is_new_season and not game.is_over() { remarks.push(Remark { text: forecast(game.season()) }) }
+  if seasons.is_first_of_season(game.turn) and not game.is_over() {
+    remarks.push(Remark { text: forecast(game.season()) })
+  }
+
   remarks
 }
 

@@ -18,14 +18,16 @@ test "a year of good play goes through every season, and houses two more familie
     }
 
     shown = figures(tab)
-    calendar.push("{tab.texts(css("#season dt"))[0]}, {shown[0]}, {shown[1]} kept, {shown[3]} lost")
+    calendar.push(
+      "{tab.texts(css("#season dt"))[0]}, {shown[0]}, {shown[1]} afloat, {shown[3]} lost"
+    )
   }
 
   expect calendar == [
-    "Year 1, Dry season, 1 kept, 0 of 3 lost",
-    "Year 1, Winds, 2 kept, 0 of 3 lost",
-    "Year 1, Rains, 3 kept, 0 of 3 lost",
-    "Year 2, Harvest, 4 kept, 0 of 3 lost",
+    "Year 1, Dry season, 1 afloat, 0 of 3 lost",
+    "Year 1, Winds, 2 afloat, 0 of 3 lost",
+    "Year 1, Rains, 3 afloat, 0 of 3 lost",
+    "Year 2, Harvest, 4 afloat, 0 of 3 lost",
   ]
   expect figures(tab)[2].ends_with("need 18")
   expect told.count(line => line == "A new family moves in!") == 2

@@ -39,7 +39,7 @@ test "in any game, those who leave sail outward if they can, and the rest end up
       is_on_left = house.left < round.game.island.ground.left
       water = if is_on_left { F64(house.left) + 0.5 } else { end - F64(house.left + 3) }
       if water + 1.0 < 3.2 * F64(round.game.boats.size) { continue }
-      for other in before.filter(it => staying.any(kept => kept.family == it.family)) {
+      for other in before.filter(it => staying.any(stayer => stayer.family == it.family)) {
         expect (sailed < 0.0) == (house.left < other.left)
       }
     }

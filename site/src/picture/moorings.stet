@@ -27,7 +27,7 @@ pub fn berths(game: Game) -> List<Berth> {
   boats = game.boats.sorted_by(boat => boat.from)
   from_left = boats.count(boat => 2 * boat.from + 1 < ground.left + ground.right)
   splits =
-    List.filled_by(boats.size + 1, left => (left, berth_width(water, left, boats.size - left)))
+    List.filled_by(boats.size + 1, count => (count, berth_width(water, count, boats.size - count)))
   (on_left, width) =
     splits.min_by(it => (-min(it.1, snug), (it.0 - from_left).abs())) else panic("no splits")
 

@@ -76,11 +76,11 @@ pub fn underside(stack: [Ribbon], x: F64) -> F64 {
 
 // The depth of the middle of one ribbon, where `stack` goes from the lowest up.
 pub fn depth_of(stack: [Ribbon], index: Int, x: F64) -> F64 {
-  kept = squeeze(stack, x)
-  half = kept * stack[index].bulk / 2.0
+  share = squeeze(stack, x)
+  half = share * stack[index].bulk / 2.0
 
   // A mat's end curls up a little, which on the tallest stacks would hide part of a house.
-  max(underside(stack, x) - kept * thickness(stack[..index], x) - half, half - highest)
+  max(underside(stack, x) - share * thickness(stack[..index], x) - half, half - highest)
 }
 
 // The depth of the middle of the highest mat that lies at this place. Beside a cliff that's well

@@ -101,8 +101,9 @@ pub fn Game.is_over(self) -> Bool {
 
 pub fn Game.season(self) -> Season { seasons.season_of(@turn) }
 
-// The season in which the game was lost doesn't count, even if that was on its last turn.
-pub fn Game.seasons_kept(self) -> Size {
+// The seasons that were finished. The one in which the game was lost doesn't count, even if that
+// was on its last turn.
+pub fn Game.score(self) -> Size {
   seasons.seasons_passed(if @is_over() { max(@turn - 1, 0) } else { @turn })
 }
 
@@ -245,7 +246,7 @@ pub fn Game.play(edit self, left: Int) -> Outcome {
   claim @mends == run + (if result.is_mend { 1 } else { 0 })
 
   // The score never falls, so a record that's saved in mid-game is never more than was earned.
-  claim old @seasons_kept() <= @seasons_kept() <= @turn / 5
+  claim old @score() <= @score() <= @turn / 5
 
   proof nobody_is_in_two_places(self)
 

@@ -22,7 +22,7 @@ test "a fourth family settles when the first season ends" {
   var game = replayed([14, 6, 10, 10]).game
   expect game.houses.size == 3 and game.columns_needed() == 12
   expect game.play(6).arrival == :settled(3)
-  expect game.houses.size == 4 and game.seasons_kept() == 1
+  expect game.houses.size == 4 and game.score() == 1
 }
 
 // Each waiting family, from the front of the queue, with the mats that it has left.
@@ -119,8 +119,8 @@ test "an edge that only rots away is counted, and doesn't end a run of mends" {
 
 test "the season that ends the game doesn't count" {
   game = Game(1)
-  expect Game { ..game, turn: 10 }.seasons_kept() == 2
-  expect Game { ..game, turn: 10, families_lost: 3, families_seen: 6 }.seasons_kept() == 1
+  expect Game { ..game, turn: 10 }.score() == 2
+  expect Game { ..game, turn: 10, families_lost: 3, families_seen: 6 }.score() == 1
 }
 
 test "any game keeps its word about what will rot, and what will be saved" (
@@ -139,7 +139,7 @@ test "any game keeps its word about what will rot, and what will be saved" (
 }
 
 fn total_seasons(shake: F64) -> Int {
-  [1, 2, 3, 4].sum(lake => players.play_out(lake, shake).seasons_kept())
+  [1, 2, 3, 4].sum(lake => players.play_out(lake, shake).score())
 }
 
 test "a steadier hand lasts longer, and even a perfect one loses in the end" {

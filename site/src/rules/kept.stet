@@ -27,19 +27,19 @@ pub fn Kept.round(self) -> Round? {
   replayed = try Round.replay(@lake, @pace, @places)
   game = replayed.game
   if game.turn == 0 or game.is_over() { return none }
-  if @record_set is some(record) and not (0 < record <= game.seasons_kept()) { return none }
+  if @record_set is some(record) and not (0 < record <= game.score()) { return none }
   replayed
 }
 
 // Any game in progress comes back from its saved text just as it was left.
-pub proof fn reads_back(left: Round, id: Int, record_set: Int?) {
-  require left.game.turn > 0 and not left.game.is_over()
-  require if record_set is some(record) { 0 < record <= left.game.seasons_kept() }
-  claim json.try_decode<Kept>(json.encode(Kept.of(left, id, record_set))) is some(kept)
+pub proof fn reads_back(original: Round, id: Int, record_set: Int?) {
+  require original.game.turn > 0 and not original.game.is_over()
+  require if record_set is some(record) { 0 < record <= original.game.score() }
+  claim json.try_decode<Kept>(json.encode(Kept.of(original, id, record_set))) is some(kept)
     and kept.record_set == record_set
     and kept.round() is some(again)
-    and (again.game, again.pace, again.history) == (left.game, left.pace, left.history)
+    and (again.game, again.pace, again.history) == (original.game, original.pace, original.history)
 
   // The text holds the lake, the pace and every place, which are all that a replay needs.
-  round.a_replay_is_the_same_game(left)
+  round.a_replay_is_the_same_game(original)
 }

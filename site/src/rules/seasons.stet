@@ -25,6 +25,8 @@ pub fn season_of(turn: Size) -> Season { Season.all[seasons_passed(turn) % seaso
 // How many mats are still to be laid in this season, counting this turn's.
 pub fn turns_left(turn: Size) -> Int { turns_per_season - turn % turns_per_season }
 
+pub fn is_first_of_season(turn: Size) -> Bool { turn % turns_per_season == 0 }
+
 // How much older the mats get just before this turn.
 pub fn wear_before(turn: Size) -> Wear { season_of(turn).wear + harshness(turn) }
 
