@@ -8,9 +8,13 @@ const cloths = [0xe5397a, 0xff8a1f, 0x19b5a5, 0x8d4fe0, 0xe23b32, 0x2f7df0, 0x54
 const straw = "#e9c874"
 const thatch = "#c8994a"
 const shadow = "#8a6230"
-const timber = "#5d3f24"
+pub const timber = "#5d3f24"
 
 fn cloth(family: Int) -> Text { hex(cloths[family.floor_mod(cloths.size)]).css() }
+
+// The tallest house reaches this high, with the tuft that `paint_cone` draws. The signs and a
+// boat's number are placed by it.
+pub const house_height = 2.27
 
 // The origin is the middle of the floor.
 pub fn paint_house(brush: Brush, family: Int) {

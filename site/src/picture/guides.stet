@@ -5,6 +5,7 @@ import ../rules/mat { Span, columns }
 import ../rules/round { Round }
 import ../rules/warnings
 import ./brush { Brush }
+import ./figures { timber }
 import ./layout { risk_label_width }
 import ./stack { Ribbon }
 
@@ -61,7 +62,7 @@ fn paint_fraying(brush: Brush, seam: Int, foot: F64, is_covered: Bool) {
   at_sign(brush, seam, () => {
     brush.shape([(0.0, -0.7), (0.6, 0.0), (0.0, 0.7), (-0.6, 0.0)], color)
     brush.pen.close_path()
-    brush.stroke("#5d3f24", 0.12)
+    brush.stroke(timber, 0.12)
   })
 }
 

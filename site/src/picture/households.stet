@@ -5,7 +5,7 @@ import ../rules/mat { Span, anchor }
 import ../rules/round { Played, Round }
 import ../rules/village { House, house_width }
 import ./curves { ease, mix }
-import ./figures { boat_length }
+import ./figures { boat_length, house_height }
 import ./layout { Layout }
 import ./moorings
 import ./motion { lands_at, rotted_at }
@@ -13,6 +13,9 @@ import ./stack { Ribbon }
 
 // Every boat is where it was going by this many seconds after the press.
 const rowed_at = 1.6
+
+// A boat's number is this far above its roof, in columns.
+const board_gap = 0.03
 
 // `middle` and `raised` are in columns. `boat` is how visible the boat that carries it is, and
 // `afloat` goes from 0 on the island to 1 on the water. `mats_left` is the number that it shows.
@@ -176,7 +179,7 @@ pub data Board { x: F64, y: F64, side: F64, reach: F64 }
 pub fn board(layout: Layout, pose: Pose, floor: F64) -> Board {
   length = boat_length * pose.size * layout.column
   side = min(max(0.75 * layout.column, 24.0), length)
-  roof = layout.y(floor) - 2.3 * pose.size * layout.column
+  roof = layout.y(floor) - (house_height + board_gap) * pose.size * layout.column
   Board {
     x: layout.x(pose.middle),
     y: roof - 0.55 * side,

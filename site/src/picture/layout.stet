@@ -1,8 +1,12 @@
 // Where the lake's columns and layers fall in a window. All lengths here are in CSS pixels.
 import ../rules/mat { Span, columns }
+import ./figures { house_height }
 
 // "at risk" is squeezed to this width, if its font is any wider.
 pub const risk_label_width = 48.0
+
+// The room that's left over the roofs, in columns.
+const headroom = 0.33
 
 pub data Layout { width: F64, height: F64, column: F64, layer: F64, waterline: F64 }
 
@@ -26,7 +30,7 @@ fn Layout.is_upright(self) -> Bool { @height > @width }
 
 // The depth at which the next mat slides, with room under it for the signs and then the roofs.
 pub fn Layout.rail(self) -> F64 {
-  houses = 2.6 * (if @is_upright() { @column } else { @unit() })
+  houses = (house_height + headroom) * (if @is_upright() { @column } else { @unit() })
   -4.0 - (houses + @stagger()) / @layer
 }
 

@@ -1,14 +1,14 @@
 // Where the mats are at each moment of a turn. The rules have already settled the turn, so this
 // only works out how far along it looks, from the time since the press.
 import ../rules/mat { Mat, anchor }
-import ../rules/round { Played, Round }
+import ../rules/round { Played, Round, long_settling }
 import ./curves { ease, mix, ramp }
 import ./stack { Cut, Ribbon, ribbon_of }
 
 // These are in seconds from the press.
 pub const lands_at = 0.16
 pub const rotted_at = 0.62
-pub const gone_at = 1.7
+pub const gone_at = long_settling
 
 // How far a section has drifted when it fades from sight, in columns.
 const drift_reach = 3.5

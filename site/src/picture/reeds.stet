@@ -5,7 +5,7 @@ import ./color { Color, black, hex, white }
 import ./curves { mix, ramp, scatter }
 import ./stack { Cut, Ribbon }
 
-const steps_per_column = 8.0
+const steps_per_column = 8
 const strands = 7
 
 // The gap at each end shows a seam between two mats that only touch.
@@ -19,7 +19,7 @@ data Rib { x: F64, y: F64, half: F64 }
 
 pub fn paint(brush: Brush, ribbon: Ribbon, cut_at: fn(F64) -> Cut) {
   layout = brush.layout
-  steps = ((ribbon.right - ribbon.left) * steps_per_column).to_int_clamped(1, 200)
+  steps = ((ribbon.right - ribbon.left) * F64(steps_per_column)).to_int_clamped(1, 200)
   spine = List.filled_by(steps + 1, step => {
     x = mix(ribbon.left + end_gap, ribbon.right - end_gap, F64(step) / F64(steps))
     cut = cut_at(x)
@@ -70,7 +70,7 @@ fn paint_strands(brush: Brush, spine: [Rib], half: F64, shade: Color, seed: Int)
 // There's a cord in the middle of each column, so that a mat's width can be counted.
 fn paint_ties(brush: Brush, spine: [Rib], shade: Color) {
   brush.pen.begin_path()
-  for step in 4..spine.size by 8 {
+  for step in steps_per_column / 2..spine.size by steps_per_column {
     Rib { x, y, half } = spine[step]
     brush.pen.move_to(x, y - half * 0.9)
     brush.pen.quadratic_curve_to(x + half * 0.3, y, x, y + half * 0.9)

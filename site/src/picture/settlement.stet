@@ -1,11 +1,11 @@
 // Paints what people have put on the lake: the houses, the mooring stake and the boats.
 import browser
 import ../rules/mat { anchor }
-import ../rules/round { Round }
+import ../rules/round { Round, short_settling }
 import ../rules/seasons { turns_left, turns_per_season }
 import ./brush { Brush }
 import ./curves { ease, mix }
-import ./figures
+import ./figures { timber }
 import ./households { Board, Footing, Pose }
 import ./moorings { newcomer_stop }
 import ./stack { Ribbon }
@@ -27,7 +27,7 @@ fn paint_house(brush: Brush, pose: Pose, footing: Footing) {
     for (x, foot) in footing.posts {
       brush.line(
         [(layout.x(x), floor), (layout.x(x), layout.y(foot))],
-        "#5d3f24",
+        timber,
         layout.column * 0.08,
       )
     }
@@ -54,7 +54,7 @@ fn paint_board(brush: Brush, board: Board, floor: F64, mats_left: Int) {
   Board { x, y, side, reach } = board
   pen = brush.pen
   is_last = mats_left == 1
-  brush.line([(x, y), (x, floor)], "#5d3f24", side * 0.07)
+  brush.line([(x, y), (x, floor)], timber, side * 0.07)
   if is_last {
     glow = reach * (0.92 + 0.08 * (brush.time * 7.0).cos())
     brush.oval(x, y, glow, glow, "rgb(255 61 31 / 0.5)")
@@ -64,7 +64,7 @@ fn paint_board(brush: Brush, board: Board, floor: F64, mats_left: Int) {
   pen.round_rect(x - side * 0.46, y - side * 0.46, side * 0.92, side * 0.92, side * 0.16)
   pen.fill_style = if is_last { "#c81e0f" } else { "#fff6dc" }
   pen.fill()
-  brush.stroke(if is_last { "white" } else { "#5d3f24" }, side * 0.07)
+  brush.stroke(if is_last { "white" } else { timber }, side * 0.07)
   pen.font = "800 {(side * 0.76).round()}px system-ui, sans-serif"
   pen.text_align = :center
   pen.fill_style = if is_last { "white" } else { "#0b2238" }
@@ -76,7 +76,7 @@ pub fn paint_stake(brush: Brush) {
   x = layout.x(F64(anchor) + 0.5)
   top = layout.flag()
   foot = water.bed_at(brush, x)
-  brush.line([(x, top), (x, layout.waterline)], "#5d3f24", layout.column * 0.08)
+  brush.line([(x, top), (x, layout.waterline)], timber, layout.column * 0.08)
   brush.line([(x, layout.waterline), (x, foot)], "#4a3320", max(layout.column * 0.22, 5.0))
   brush.line(
     [(x - 1.0, layout.waterline), (x - 1.0, foot)],
@@ -111,7 +111,7 @@ pub fn paint_newcomers(brush: Brush, round: Round) {
         () => paint_travelers(brush, family, 1.0),
       )
     }
-    else => paint_approach(brush, round, ease(round.since_press, 0.0, 0.65))
+    else => paint_approach(brush, round, ease(round.since_press, 0.0, short_settling))
   }
 }
 

@@ -3,6 +3,10 @@ import ./game { Game, Lake, Outcome }
 import ./mat { Span, columns }
 import ./slide { Pace }
 
+// The seconds from a press until the next mat slides. The picture times its motion by these.
+pub const short_settling = 0.65
+pub const long_settling = 1.7
+
 // A turn that's been played, with the game as it stood before, so that it can be shown happening.
 pub data Played { before: Game, outcome: Outcome, released_at: F64 }
 
@@ -79,7 +83,8 @@ pub fn Round.advance(edit self, seconds: F64) {
 fn Round.settling_time(self) -> F64 {
   outcome = @last?.outcome else return 0.0
   is_loss = not outcome.change.drifted.is_empty() or outcome.lacked_room()
-  if is_loss or not outcome.ashore.is_empty() or outcome.arrival != :nobody { 1.7 } else { 0.65 }
+  is_eventful = is_loss or not outcome.ashore.is_empty() or outcome.arrival != :nobody
+  if is_eventful { long_settling } else { short_settling }
 }
 
 pub fn Round.is_settled(self) -> Bool { @since_press >= @settling_time() }
