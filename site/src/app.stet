@@ -16,6 +16,7 @@ import ./stage { Stage }
 // every handler and task, and `Round` claims that its other methods leave the game alone.
 claim never uses Round.new except [play.start]
 claim never uses Round.replay except [Kept.round]
+claim never uses play.begin except [play.start, play.continue_kept]
 claim never uses play.start except [screens.Title, screens.Ending]
 claim never uses play.continue_kept except [screens.Title]
 claim never uses play.give_up except [screens.Paused]
@@ -36,10 +37,10 @@ view Page() {
   <main class="dark" on.mount={gestures.watch()} on.keydown={keys.press(event)}>
     <Stage/>
     match play.screen {
-      :title => <screens.Title/>
+      :title(pace) => <screens.Title first_choice={pace}/>
       :playing => <hud.Advice/>
       :paused => if not @shows_help { <screens.Paused/> }
-      :finished => <screens.Ending game={play.game}/>
+      :finished => <screens.Ending game={play.game} pace={play.game_pace}/>
     }
     <header class="top">
       if @is_in_game { <hud.Figures game={play.game}/> }

@@ -9,12 +9,17 @@ import ./rules/slide { Pace }
 import ./sound
 import ./words { Remark }
 
-pub type Screen = title | playing | paused | finished
+// The title opens with this pace chosen. On every other screen, the pace is the round's.
+pub type Screen = title(pace: Pace) | playing | paused | finished
 
 // The island behind the title.
 const backdrop = Round(1, :lively)
 
-pub var screen = Screen.title
+// An address such as ?lake=42&pace=gentle deals the same mats every time, and suggests a pace.
+pub live linked_lake = Lake.of(router.query("lake")?.to_int() else 0)
+pub live linked_pace = Pace.from_name(router.query("pace") else "")
+
+pub var screen = Screen.title(@linked_pace else :lively)
 pub var round = backdrop
 pub var news: List<Remark> = []
 
@@ -24,7 +29,8 @@ var record_set: Int? = none
 var game_id = 0
 
 pub live game = @round.game
-pub live holds_record = @record_set == records.best(@round.pace)
+pub live game_pace = @round.pace
+pub live holds_record = @record_set == records.best(@game_pace)
 
 // News is timed by the game's clock, so that a pause doesn't use it up.
 pub live is_news_fresh = @round.since_press < 4.0
@@ -32,24 +38,23 @@ pub live is_news_fresh = @round.since_press < 4.0
 // Someone who's still tapping or pressing Space as the game ends shouldn't skip its summary.
 pub live has_ending_sunk_in = @round.since_press > 3.0
 
-// An address such as ?lake=42&pace=gentle deals the same mats every time, and suggests a pace.
-pub live linked_lake = Lake.of(router.query("lake")?.to_int() else 0)
-pub live linked_pace = Pace.from_name(router.query("pace") else "")
-
 pub fn start(pace: Pace) {
-  @round = Round(@linked_lake else (1 + Random.below(last_lake)), pace)
-  @news = []
-  @record_set = none
-  @game_id = Random.below(1 << 48)
-  resume()
+  lake = @linked_lake else (1 + Random.below(last_lake))
+  begin(Round(lake, pace), Random.below(1 << 48), none)
 }
 
 pub fn continue_kept() {
   saved = keeping.newest() else return
-  @round = saved.round() else return
+  replayed = saved.round() else return
+  begin(replayed, saved.id, saved.record_set)
+}
+
+// Every var that belongs to one game is set here, so that nothing is left over from the last.
+fn begin(take next: Round, id: Int, last_record: Int?) {
+  @round = next
   @news = []
-  @record_set = saved.record_set
-  @game_id = saved.id
+  @record_set = last_record
+  @game_id = id
   resume()
 }
 
@@ -79,8 +84,8 @@ pub fn give_up() {
 }
 
 pub fn show_title() {
+  @screen = :title(@round.pace)
   @round = backdrop
-  @screen = :title
 }
 
 pub fn tick(seconds: F64) {

@@ -9,9 +9,8 @@ import ./records
 import ./rules/slide { Pace }
 import ./tapestry { Tapestry }
 
-var pace = play.linked_pace else Pace.lively
-
-pub view Title() {
+pub view Title(first_choice: Pace) {
+  var pace = first_choice
   live is_start_first = keeping.offer is none
 
   <section class="title">
@@ -33,21 +32,20 @@ pub view Title() {
           <button aria-pressed={@pace == choice} on.click={@pace = choice}>{choice.title}</button>
         }
       </div>
-      if records.best(@pace) > 0 { <Best/> }
+      if records.best(@pace) > 0 { <Best pace={@pace}/> }
       <Invitation/>
     </div>
   </section>
 }
 
 view Continue(game: Kept) {
-  // The title goes on showing the pace that was last played at.
-  fn go_on() {
-    play.continue_kept()
-    if play.screen == :playing { @pace = play.round.pace }
-  }
-
   <div class="kept">
-    <button class="primary big" autofocus aria-describedby="kept-game" on.click={go_on()}>
+    <button
+      class="primary big"
+      autofocus
+      aria-describedby="kept-game"
+      on.click={play.continue_kept()}
+    >
       "Continue"
     </button>
     <p id="kept-game">
@@ -66,9 +64,9 @@ view Invitation() {
   }
 }
 
-view Best() {
+view Best(pace: Pace) {
   <p class="best">
-    "Your best at this pace is {records.best(@pace).with_noun("season", "seasons")}."
+    "Your best at this pace is {records.best(pace).with_noun("season", "seasons")}."
   </p>
 }
 
@@ -85,7 +83,7 @@ pub view Paused() {
   </dialog.Dialog>
 }
 
-pub view Ending(game: Game) {
+pub view Ending(game: Game, pace: Pace) {
   var has_focus_moved = false
 
   // gestures.stet drops taps and clicks on an unready button. A key can still reach and press it.
@@ -110,36 +108,35 @@ pub view Ending(game: Game) {
       <p>"You laid {game.turn.with_noun("mat", "mats")} on lake {game.lake}."</p>
       if play.holds_record {
         <p class="best new">"That's a new record!"</p>
-      } else if records.best(@pace) > 0 {
-        <Best/>
+      } else if records.best(pace) > 0 {
+        <Best pace={pace}/>
       }
       <div class="buttons">
         <button
           class="primary"
           aria-disabled={@is_unready}
           autofocus={@offers_replay}
-          on.click={play.start(@pace)}
+          on.click={play.start(pace)}
         >
           "Play again"
         </button>
         <button aria-disabled={@is_unready} on.click={play.show_title()}>"Change pace"</button>
       </div>
-      <Challenge game={game} is_unready={@is_unready}/>
+      <Challenge game={game} pace={pace} is_unready={@is_unready}/>
     </div>
     <Tapestry rows={play.round.history}/>
   </section>
 }
 
 // Copies a link that deals a friend the same mats, at the same pace.
-view Challenge(game: Game, is_unready: Bool) {
+view Challenge(game: Game, pace: Pace, is_unready: Bool) {
   var notice = ""
 
   fn copy_link() {
-    played_at = play.round.pace.name
-    link = "{window.location.origin}{window.location.pathname}?lake={game.lake}&pace={played_at}"
+    link = "{window.location.origin}{window.location.pathname}?lake={game.lake}&pace={pace.name}"
     lasted = game.score().with_noun("season", "seasons")
     is_copied = await Clipboard.write(
-      "I kept my reed island afloat for {lasted} at the {played_at} pace. Can you? {link}"
+      "I kept my reed island afloat for {lasted} at the {pace.name} pace. Can you? {link}"
     )
     @notice = if is_copied {
       "Copied. The link deals the same mats."

@@ -74,6 +74,24 @@ test "a gentle score challenges a friend at the gentle pace" {
   expect tab.is_visible("You've been invited to lake 1, at the gentle pace.")
 }
 
+test "the title comes back with the pace that was last played at, whatever the address says" {
+  set_time_limit(120s)
+  tab = playing(pace: :gentle)
+  tab.press("space")
+  tab.visit("/?lake=1&pace=lively")
+  expect chosen_pace(tab) == ["Lively"]
+  tab.click("Continue")
+  if each(false, true) {
+    lose_and_wait(tab)
+    tab.click("Change pace")
+  } else {
+    tab.press("escape")
+    tab.press_in("Give up this island", "enter")
+  }
+
+  expect chosen_pace(tab) == ["Gentle"]
+}
+
 test "a link with no pace, or an unknown one, invites to the lake alone" {
   tab = open_tab(each("/?lake=1", "/?lake=1&pace=fast", "/?lake=1&pace="))
   expect chosen_pace(tab) == ["Lively"] and tab.is_visible("You've been invited to lake 1.")

@@ -32,7 +32,8 @@ fn animate(canvas: HTMLCanvasElement) {
     play.tick(min((now - last_frame) / 1000.0, longest_frame))
     last_frame = now
     time = if Window.matches_media("(prefers-reduced-motion: reduce)") { 0.0 } else { now / 1000.0 }
-    picture.paint(Brush { pen, layout: fit(canvas, pen), time }, play.round, play.screen != :title)
+    has_begun = play.screen is not :title(_)
+    picture.paint(Brush { pen, layout: fit(canvas, pen), time }, play.round, has_begun)
   }
 }
 
