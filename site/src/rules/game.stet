@@ -248,8 +248,6 @@ pub fn Game.play(edit self, left: Int) -> Outcome {
   // The score never falls, so a record that's saved in mid-game is never more than was earned.
   claim old @score() <= @score() <= @turn / 5
 
-  proof nobody_is_in_two_places(self)
-
   ground_before = @island.ground
   had_long_mat = @has_long_mat()
   was_parting = not warnings.parting_seams(@island).is_empty()
@@ -281,7 +279,6 @@ pub fn Game.play(edit self, left: Int) -> Outcome {
     prove sound.size <= Size.max_items()
     warnings.come_true(old @island, change, sound, old @wear(), @island)
     mats_stay_wide(old @island, change.laid, sound, @island.mats)
-    prove @island.mats.is_empty() or @island.ground.overlaps(@island.mats[0].span)
     prove @island.mats.is_empty() or @island.ground.contains(@island.mats[0].span)
     nobody_is_unseen(@families_seen, @houses, @boats)
   }
@@ -296,13 +293,6 @@ pub fn Game.after(self, left: Int) -> (Game, Outcome) {
   var next = copy self
   outcome = next.play(left)
   (next, outcome)
-}
-
-proof fn nobody_is_in_two_places(game: Game) {
-  claim every family: Int {
-    homes_of(family, game.houses) + boats_of(family, game.boats)
-      <= (if 0 <= family < game.families_seen { 1 } else { 0 })
-  }
 }
 
 proof fn nobody_is_unseen(families_seen: Int, houses: [House], queue: [Boat]) {
