@@ -137,7 +137,9 @@ pub fn advice(game: Game) -> Remark {
       result.text.starts_with("Cover the ")
     } else {
       result.text.starts_with("Choose which red seam to cover")
-        or result.text == "You can't cover every red seam, so save the most ground that you can."
+        or (game.boats.is_empty()
+          and result.text
+            == "You can't cover every red seam, so save the most ground that you can.")
     }
   }
 

@@ -33,6 +33,7 @@ pub fn most_pressing(game: Game) -> Ask {
   spec on_last_mat = game.boats.count(boat => game.turn - boat.since == 2)
   claim (result is :last_mat(_)) == (on_last_mat > 0 and is_stake_held)
   claim if result is :last_mat(chance) { chance.fits(game, on_last_mat) }
+  claim if result is :seams_alone(_) { game.boats.is_empty() }
   claim match result {
     :first_mat => game.turn == 0
     :bare_stake => not is_stake_held
