@@ -1,7 +1,8 @@
 // What the page reports during a game: the news, the advice, the figures that warn, and what a
 // screen reader is told. Every game here is on lake 1.
 import test_tabs { BrowserTab, css, wait }
-import ./visits { advice, begin_with, figures, news, playing }
+import ./rules/round { Round }
+import ./visits { advice, begin_with, figures, lay_at, news, playing }
 
 with test_tabs
 
@@ -14,6 +15,28 @@ fn after_laying(places: [Int]) -> BrowserTab {
 test "the first advice says how to play" {
   expect advice(playing())
     == "The striped mat rots this turn. Tap or press Space to lay yours across the red seam."
+}
+
+test "the example in README.md goes as it says" {
+  set_time_limit(120s)
+  tab = playing(frame_rate: 10)
+  expect tab.name_of(css("canvas")).starts_with("An island on columns 6 to 20, with 3 houses.")
+  calm = "No seam opens this turn, so get ahead of the rot."
+  last_news = "The edge rots away: 1 column lost. A new family moves in! The dry season: short reeds, but slow rot."
+  var round = Round(1, :lively)
+  for (place, told, columns, advised) in [
+    (14, "Mended!", 17, "Cover the red seam."),
+    (6, "Mended!", 17, calm),
+    (10, "", 17, calm),
+    (10, "", 17, "Cover the red seam."),
+    (6, last_news, 16, calm),
+  ] {
+    lay_at(tab, edit round, place)
+    expect news(tab).join(" ") == told and advice(tab) == advised
+    expect figures(tab)[2] == "{columns} need 12"
+  }
+
+  expect figures(tab)[1] == "1" and tab.name_of(css("canvas")).ends_with("with 4 houses.")
 }
 
 test "the winds are announced after the turn's own news" {
